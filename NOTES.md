@@ -1,0 +1,19 @@
+# Notes
+
+## Open questions
+- **Is "the dominant direction" where the function leans, or where it peaks?** It's taken to be
+  where it leans, which is the direction of band 1, as is usual in lighting and in sound. Two equal
+  lights then give the direction halfway between them, and two opposite ones give none.
+- **Does a band of zeros count as a "highest band"?** It's taken to, so that the size of a result
+  never depends on rounding.
+
+## Rules that must always hold
+1. Rotating my function only turns it. Each band keeps its energy within rounding, and no band
+   leaks into another.
+2. A full product is the product in every direction, and its highest band is exactly the sum of its
+   operands' highest bands.
+3. I never lose bands without being told how much energy went with them.
+4. Blurring keeps my function's total, and never strengthens a band.
+5. A fit never makes up what my samples don't determine.
+6. I'm never given a dominant direction that's only rounding noise.
+7. A NaN or an infinity never gets into my function.

@@ -1,0 +1,2 @@
+# harmonics
+Smooth functions on a sphere, held as weights on spherical harmonics.
