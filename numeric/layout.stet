@@ -1,0 +1,22 @@
+// Where each weight goes in a flat list. Band l has 2l + 1 patterns, whose orders run from -l to l,
+// and the bands follow each other from 0 up.
+
+// The top of this range is where the number of weights would no longer fit in a list's size.
+pub type Band = Int where 0 <= it < 1 << 28
+
+// The number of weights in bands 0 to `highest_band`.
+pub fn weight_count(highest_band: Band) -> Size { (highest_band + 1) * (highest_band + 1) }
+
+pub fn band_start(band: Band) -> Size { band * band }
+
+pub fn index_of(band: Band, order: Int) -> Size {
+  require -band <= order <= band
+
+  band_start(band) + band + order
+}
+
+// Returns none if that many weights don't make up whole bands.
+pub fn highest_band_of(count: Size) -> Band? {
+  band = try Band.of(count.isqrt() - 1)
+  if weight_count(band) == count { band } else { none }
+}

@@ -1,0 +1,15 @@
+// The reasons that a call can be refused.
+pub type Problem =
+  | incomplete_band(Size)  // The number of weights that were given.
+  | not_finite
+  | too_large
+
+pub Problem is Shown {
+  fn text(self) -> Text {
+    match self {
+      :incomplete_band(count) => "{count} weights don't make whole bands, as 1, 4, 9 or 16 would"
+      :not_finite => "a number is NaN or infinite"
+      :too_large => "the function's energy is too large for an F64"
+    }
+  }
+}
