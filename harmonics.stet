@@ -6,11 +6,16 @@
 pub module
 
 import math { pi }
+import vectors { Vec3 }
 import ./numeric/layout { band_start, weight_count }
+import ./numeric/patterns { each_pattern }
 import ./problem
 
 pub type Band = layout.Band
 pub type Problem = problem.Problem
+
+// Only where it points matters, so it can have any length but 0.
+pub type Direction = Vec3<F64>
 
 // A function that gives a number for every direction. Its weights and its energy are always finite,
 // since a call that would break that fails with `:too_large`.
@@ -37,6 +42,16 @@ fn check_finite(number: F64) fails Problem {
   if not number.is_finite() { fail :not_finite }
 }
 
+fn unit(direction: Direction) -> Direction fails Problem {
+  if not direction.is_finite() { fail :not_finite }
+  largest = direction.max_abs_component()
+  if largest == 0.0 { fail :zero_direction }
+
+  // Dividing first keeps the squares in the length from overflowing or vanishing.
+  moderate = direction / largest
+  moderate / moderate.length()
+}
+
 // Takes whole bands, so 1, 4, 9, 16 or any other square number of weights.
 pub fn Expansion.from_weights(weights: [F64]) -> Expansion fails Problem {
   claim if succeeds { identical(result.weights[..], weights) }
@@ -57,6 +72,12 @@ pub fn Expansion.band(self, band: Band) -> [F64] {
   require band <= @highest_band
 
   @weights[band_start(band)..weight_count(band)]
+}
+
+pub fn Expansion.value_at(self, direction: Direction) -> F64 fails Problem {
+  var total = 0.0
+  each_pattern(unit(direction), @highest_band, (i, value) => { total += @weights[i] * value })
+  total
 }
 
 // The integral of the function's square.

@@ -3,6 +3,7 @@ pub type Problem =
   | incomplete_band(Size)  // The number of weights that were given.
   | not_finite
   | too_large
+  | zero_direction
 
 pub Problem is Shown {
   fn text(self) -> Text {
@@ -10,6 +11,7 @@ pub Problem is Shown {
       :incomplete_band(count) => "{count} weights don't make whole bands, as 1, 4, 9 or 16 would"
       :not_finite => "a number is NaN or infinite"
       :too_large => "the function's energy is too large for an F64"
+      :zero_direction => "a vector of length 0 has no direction"
     }
   }
 }
