@@ -5,10 +5,13 @@
 
 pub module
 
+import arrays
 import math { pi }
 import vectors { Vec3 }
+import extra/space { Quat }
 import ./numeric/layout { band_start, weight_count }
 import ./numeric/patterns { each_pattern }
+import ./numeric/rotation { Turns, rotate_band }
 import ./problem
 
 pub type Band = layout.Band
@@ -50,6 +53,17 @@ fn unit(direction: Direction) -> Direction fails Problem {
   // Dividing first keeps the squares in the length from overflowing or vanishing.
   moderate = direction / largest
   moderate / moderate.length()
+}
+
+fn turns_of(rotation: Quat<F64>) -> Turns fails Problem {
+  var largest = 0.0
+  for part in rotation.parts {
+    check_finite(part)
+    largest = max(largest, part.abs())
+  }
+
+  moderate = Quat { parts: arrays.map(rotation.parts, part => part / largest) }
+  Turns.of(moderate.normalize() else fail :zero_rotation)
 }
 
 // Takes whole bands, so 1, 4, 9, 16 or any other square number of weights.
@@ -129,6 +143,27 @@ pub fn Expansion.scaled(self, factor: F64) -> Expansion fails Problem {
 
   check_finite(factor)
   checked(@highest_band, @weights.map(weight => weight * factor))
+}
+
+// Turns the function as if it were painted on a ball, so that what was in direction d is then in
+// direction `rotation.rotate(d)`. The quaternion doesn't have to be normalized.
+pub fn Expansion.rotated(self, rotation: Quat<F64>) -> Expansion fails Problem {
+  claim if succeeds { result.highest_band == @highest_band }
+
+  turns = turns_of(rotation)
+  var weights = List<F64>()
+  weights.reserve(@weights.size)
+  for band in 0..=@highest_band { weights.append(rotate_band(band, @band(band), turns)) }
+  checked(@highest_band, weights)
+}
+
+// Turns the function by an angle in radians, counterclockwise as seen from the tip of the axis.
+pub fn Expansion.rotated_about(self, axis: Direction, angle: F64) -> Expansion fails Problem {
+  claim if succeeds { result.highest_band == @highest_band }
+
+  check_finite(angle)
+  along = unit(axis) * (angle / 2.0).sin_full_range()
+  @rotated(Quat { parts: [along.x, along.y, along.z, (angle / 2.0).cos_full_range()] })
 }
 
 // Drops the bands above `limit`, if there are any.

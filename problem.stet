@@ -4,6 +4,7 @@ pub type Problem =
   | not_finite
   | too_large
   | zero_direction
+  | zero_rotation
 
 pub Problem is Shown {
   fn text(self) -> Text {
@@ -12,6 +13,7 @@ pub Problem is Shown {
       :not_finite => "a number is NaN or infinite"
       :too_large => "the function's energy is too large for an F64"
       :zero_direction => "a vector of length 0 has no direction"
+      :zero_rotation => "a quaternion of length 0 isn't a rotation"
     }
   }
 }
