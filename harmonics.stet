@@ -150,10 +150,28 @@ pub fn Expansion.scaled(self, factor: F64) -> Expansion fails Problem {
 pub fn Expansion.rotated(self, rotation: Quat<F64>) -> Expansion fails Problem {
   claim if succeeds { result.highest_band == @highest_band }
 
+  // Each band of the result is worked out from that band alone.
+  claim if succeeds {
+    every band in 0..=@highest_band {
+      identical(result.band(band), rotate_band(band, @band(band), turns_of(rotation))[..])
+    }
+  }
+
   turns = turns_of(rotation)
   var weights = List<F64>()
   weights.reserve(@weights.size)
-  for band in 0..=@highest_band { weights.append(rotate_band(band, @band(band), turns)) }
+  for band in 0..@highest_band + 1 {
+    invariant weights.size == band * band
+    invariant every done in 0..band {
+      identical(
+        weights[done * done..(done + 1) * (done + 1)],
+        rotate_band(done, @band(done), turns)[..],
+      )
+    }
+
+    weights.append(rotate_band(band, @band(band), turns))
+  }
+
   checked(@highest_band, weights)
 }
 
