@@ -11,6 +11,7 @@ import vectors { Vec3 }
 import extra/space { Quat }
 import ./numeric/layout { band_start, weight_count }
 import ./numeric/patterns { each_pattern }
+import ./numeric/product
 import ./numeric/rotation { Turns, rotate_band }
 import ./problem
 
@@ -143,6 +144,26 @@ pub fn Expansion.scaled(self, factor: F64) -> Expansion fails Problem {
 
   check_finite(factor)
   checked(@highest_band, @weights.map(weight => weight * factor))
+}
+
+// The full product, which is exact apart from rounding.
+pub fn Expansion.times(self, other: Expansion) -> Expansion fails Problem {
+  claim if succeeds { result.highest_band == @highest_band + other.highest_band }
+
+  weights = product.multiply(@highest_band, @weights, other.highest_band, other.weights)
+  checked(@highest_band + other.highest_band, weights)
+}
+
+// The product, without its bands above `limit`. It takes as long as `times`, since those bands have
+// to be worked out to say how much was lost.
+pub fn Expansion.times_up_to(self, other: Expansion, limit: Band) -> Truncated fails Problem {
+  claim if succeeds {
+    result.kept.highest_band == min(@highest_band + other.highest_band, limit)
+  }
+
+  claim if succeeds { identical(result, @times(other).truncated(limit)) }
+
+  @times(other).truncated(limit)
 }
 
 // Turns the function as if it were painted on a ball, so that what was in direction d is then in

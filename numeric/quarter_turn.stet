@@ -60,3 +60,9 @@ pub fn QuarterTurn.upper_row(self, row: Size) -> [F64] {
 
   @entries[row_start(@band, row)..][..@band + 1 - row]
 }
+
+pub fn QuarterTurn.at(self, row: Size, column: Size) -> F64 {
+  require row <= @band, column <= @band
+
+  @entries[row_start(@band, min(row, column)) + (column - row).abs()]
+}
