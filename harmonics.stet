@@ -9,6 +9,7 @@ import arrays
 import math { pi }
 import vectors { Vec3 }
 import extra/space { Quat }
+import ./lobe as lobes
 import ./numeric/layout { band_start, weight_count }
 import ./numeric/patterns { each_pattern }
 import ./numeric/product
@@ -16,6 +17,7 @@ import ./numeric/rotation { Turns, rotate_band }
 import ./problem
 
 pub type Band = layout.Band
+pub type Lobe = lobes.Lobe
 pub type Problem = problem.Problem
 
 // Only where it points matters, so it can have any length but 0.
@@ -81,6 +83,22 @@ pub fn Expansion.constant(value: F64) -> Expansion fails Problem {
   check_finite(value)
   checked(0, [value * (4.0 * pi).sqrt()])
 }
+
+// A lobe around an axis, up to a band. Most lobes go on forever, so this says how much was left
+// out. That's found by subtraction, so it's only accurate to the rounding of the lobe's whole
+// energy. For `:point` it's infinite.
+pub fn Expansion.from_lobe(lobe: Lobe, axis: Direction, limit: Band) -> Truncated fails Problem {
+  claim if succeeds { result.kept.highest_band == limit }
+
+  var weights = List.filled(weight_count(limit), 0.0)
+  each_pattern(unit(axis), limit, (i, value) => { weights[i] = value })
+  point = Expansion { highest_band: limit, weights }
+  kept = point.convolved(lobe)
+  Truncated { kept, lost_energy: shortfall(kept, lobe.energy()) }
+}
+
+// Where nothing was lost, rounding can make the part seem larger than the whole.
+fn shortfall(part: Expansion, whole_energy: F64) -> F64 { max(whole_energy - part.energy(), 0.0) }
 
 // The weights of one band, from order -band to order band.
 pub fn Expansion.band(self, band: Band) -> [F64] {
@@ -203,6 +221,38 @@ pub fn Expansion.rotated_about(self, axis: Direction, angle: F64) -> Expansion f
   check_finite(angle)
   along = unit(axis) * (angle / 2.0).sin_full_range()
   @rotated(Quat { parts: [along.x, along.y, along.z, (angle / 2.0).cos_full_range()] })
+}
+
+// Replaces each value with the mean of those around it, weighted by the lobe.
+pub fn Expansion.blurred(self, lobe: Lobe) -> Expansion fails Problem {
+  claim if succeeds { result.highest_band == @highest_band }
+
+  if not lobe.is_valid() { fail :bad_lobe }
+  gains = lobe.gains(@highest_band)
+  @filtered(band => gains[band])
+}
+
+// Replaces each value with the integral of the function times the lobe, aimed that way. With
+// `:cosine(1.0)` that's the light on a surface that faces that way, and with a cone it's the
+// integral over that part of the sphere.
+pub fn Expansion.convolved(self, lobe: Lobe) -> Expansion fails Problem {
+  claim if succeeds { result.highest_band == @highest_band }
+
+  @blurred(lobe).scaled(lobe.integral())
+}
+
+// Multiplies each band by a gain of your own.
+pub fn Expansion.filtered(self, gain_of: fn(Band) -> F64) -> Expansion fails Problem {
+  claim if succeeds { result.highest_band == @highest_band }
+
+  var weights = copy @weights
+  for band in 0..=@highest_band {
+    gain = gain_of(band)
+    check_finite(gain)
+    for edit weight in weights[band_start(band)..weight_count(band)] { weight *= gain }
+  }
+
+  checked(@highest_band, weights)
 }
 
 // Drops the bands above `limit`, if there are any.

@@ -5,6 +5,7 @@ pub type Problem =
   | too_large
   | zero_direction
   | zero_rotation
+  | bad_lobe
 
 pub Problem is Shown {
   fn text(self) -> Text {
@@ -14,6 +15,7 @@ pub Problem is Shown {
       :too_large => "the function's energy is too large for an F64"
       :zero_direction => "a vector of length 0 has no direction"
       :zero_rotation => "a quaternion of length 0 isn't a rotation"
+      :bad_lobe => "a lobe needs an angle from 0 to pi, or a finite power or sharpness of 0 or more"
     }
   }
 }
