@@ -133,6 +133,27 @@ pub fn Expansion.dot(self, other: Expansion) -> F64 {
   math.dot(@weights[..common], other.weights[..common])
 }
 
+// The unit vector that the function leans toward, which is the mean of all directions, weighted by
+// their values. There's none if the function is balanced, as a constant and two opposite lights
+// are.
+//
+// It counts as balanced unless band 1's amplitude is over `min_share` of the whole function's. The
+// default only rules out rounding, so raise it to rule out the noise in your measurements too.
+pub fn Expansion.dominant_direction(self, min_share: F64 = 1e-9) -> Direction? {
+  require 0.0 <= min_share <= 1.0
+
+  if @highest_band == 0 { return none }
+
+  // Dividing by the largest weight keeps a faint function's squares from vanishing.
+  var largest = 0.0
+  for weight in @weights { largest = max(largest, weight.abs()) }
+  if largest == 0.0 { return none }
+
+  lean = Vec3 { x: @weights[3], y: @weights[1], z: @weights[2] } / largest
+  amplitude = math.sum_of(@weights, weight => (weight / largest).powi(2)).sqrt()
+  if lean.length() > min_share * amplitude { lean.normalize() } else { none }
+}
+
 pub fn Expansion.plus(self, other: Expansion) -> Expansion fails Problem {
   claim if succeeds {
     result.highest_band == max(@highest_band, other.highest_band)
