@@ -5,12 +5,15 @@
 
 pub module
 
+part fitting
+
 import arrays
 import math { pi }
 import vectors { Vec3 }
 import extra/space { Quat }
 import ./lobe as lobes
 import ./numeric/layout { band_start, weight_count }
+import ./numeric/least_squares { LeastSquares }
 import ./numeric/patterns { each_pattern }
 import ./numeric/product
 import ./numeric/rotation { Turns, rotate_band }

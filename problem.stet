@@ -6,6 +6,8 @@ pub type Problem =
   | zero_direction
   | zero_rotation
   | bad_lobe
+  | underdetermined
+  | negative_smoothing
 
 pub Problem is Shown {
   fn text(self) -> Text {
@@ -16,6 +18,8 @@ pub Problem is Shown {
       :zero_direction => "a vector of length 0 has no direction"
       :zero_rotation => "a quaternion of length 0 isn't a rotation"
       :bad_lobe => "a lobe needs an angle from 0 to pi, or a finite power or sharpness of 0 or more"
+      :underdetermined => "the samples are too few or too bunched for that many bands"
+      :negative_smoothing => "smoothing can't be negative"
     }
   }
 }

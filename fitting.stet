@@ -1,0 +1,62 @@
+// Makes a function from measurements.
+
+part of harmonics
+
+pub data Sample { direction: Direction, value: F64 }
+
+// `rms_error` is the root mean square of the differences between `expansion` and the samples.
+pub data Fit { expansion: Expansion, rms_error: F64 }
+
+// A fit is refused if a function of typical size 1 could be smaller than this at the samples. Any
+// amount of it could then be added to the answer, and half of an F64's digits wouldn't show it.
+const min_visibility = 1e-8
+
+// Finds the function up to `highest_band` that's closest to the samples, by least squares. They can
+// be anywhere and in any order, but the call fails with `:underdetermined` if they're too few or
+// too bunched to fix every weight. Like any interpolation, a fit can swing widely in a large gap.
+//
+// `smoothing` times the mean square of the function's slope, per radian, is added to the mean
+// square error. That fills gaps as evenly as it can, so even one sample is enough. 1e-4 is a gentle
+// amount.
+pub fn fit(samples: [Sample], highest_band: Band, smoothing: F64 = 0.0) -> Fit fails Problem {
+  claim if succeeds { result.expansion.highest_band == highest_band }
+
+  check_finite(smoothing)
+  if smoothing < 0.0 { fail :negative_smoothing }
+  count = weight_count(highest_band)
+  if samples.size < if smoothing > 0.0 { 1 } else { count } { fail :underdetermined }
+
+  // This is how large a pattern is over that many samples, if they're evenly spread.
+  even_response = (F64(samples.size) / (4.0 * pi)).sqrt()
+  var equations = LeastSquares(slope_penalties(highest_band, even_response * smoothing.sqrt()))
+  var factors = List.filled(count, 0.0)
+  for sample in samples {
+    check_finite(sample.value)
+    each_pattern(unit(sample.direction), highest_band, (i, value) => { factors[i] = value })
+    equations.add(factors, sample.value)
+  }
+
+  weights = equations.solve(even_response * min_visibility) else fail :underdetermined
+  expansion = checked(highest_band, weights)
+  Fit { expansion, rms_error: rms_error(expansion, samples) }
+}
+
+// The integral of a pattern's squared slope is l(l + 1), where l is its band.
+fn slope_penalties(highest_band: Band, scale: F64) -> List<F64> {
+  var penalties = List<F64>()
+  for band in 0..=highest_band {
+    penalties.grow_to(weight_count(band), scale * F64(band * (band + 1)).sqrt())
+  }
+
+  penalties
+}
+
+fn rms_error(expansion: Expansion, samples: [Sample]) -> F64 fails Problem {
+  root_count = F64(samples.size).sqrt()
+  var error = 0.0
+  for sample in samples {
+    error = error.hypot((expansion.value_at(sample.direction) - sample.value) / root_count)
+  }
+
+  error
+}

@@ -1,0 +1,106 @@
+// Linear least squares by Householder's QR, which doesn't square the condition number as the normal
+// equations do. Equations are folded in a batch at a time, so memory doesn't grow with their
+// number.
+
+import math
+import random
+
+const batch_size = 64
+
+pub type LeastSquares {
+  // Row i of the triangular factor, from its diagonal on, followed by its right-hand side.
+  triangle: List<List<F64>>,
+
+  // The equations that are still to be folded in, a column at a time. The last column has their
+  // right-hand sides.
+  batch: List<[F64; batch_size]>,
+  waiting: Size,
+}
+
+// Each unknown adds (its penalty times its value)^2 to what's minimized.
+pub fn LeastSquares.new(penalties: [F64]) -> LeastSquares {
+  triangle = List.filled_by(penalties.size, i => {
+    var row = List.filled(penalties.size + 1 - i, 0.0)
+    row[0] = penalties[i]
+    row
+  })
+
+  LeastSquares { triangle, batch: List.filled(penalties.size + 1, [0.0; batch_size]), waiting: 0 }
+}
+
+pub fn LeastSquares.add(edit self, factors: [F64], value: F64) {
+  require factors.size == @triangle.size
+
+  for i, factor in factors { @batch[i][@waiting] = factor }
+  @batch[factors.size][@waiting] = value
+  @waiting += 1
+  if @waiting == batch_size { @fold_batch() }
+}
+
+fn LeastSquares.fold_batch(edit self) {
+  for i, edit row in @triangle { eliminate_column(edit row, edit @batch[i..]) }
+  @batch.fill([0.0; batch_size])
+  @waiting = 0
+}
+
+// Applies the reflection that moves all of the first column into row[0].
+simd fn eliminate_column(edit row: [F64], edit columns: [[F64; batch_size]]) {
+  require row.size == columns.size, row.size > 0
+
+  // A column this small changes nothing, and its square has lost the digits to reflect by.
+  var mirror = copy columns[0]
+  squares = math.dot(mirror, mirror)
+  if squares < 1e-200 { return }
+
+  diagonal = -row[0].hypot(squares.sqrt()).copysign(row[0])
+  lead = row[0] - diagonal
+  strength = -lead / diagonal
+  for edit entry in mirror { entry /= lead }
+  row[0] = diagonal
+  for i in 1..row.size {
+    edit column = columns[i]
+    shift = strength * (row[i] + math.dot(mirror, column))
+    row[i] -= shift
+    for k in 0..batch_size { column[k] -= shift * mirror[k] }
+  }
+}
+
+// Returns none if some change of length 1 to the unknowns moves the equations by less than
+// `min_response`, so that they can't tell which answer is right.
+pub fn LeastSquares.solve(edit self, min_response: F64) -> List<F64>? {
+  @fold_batch()
+  if not @responds_by(min_response) { return none }
+
+  var unknowns = @triangle.map(row => row[row.size - 1])
+  @divide(edit unknowns)
+  unknowns
+}
+
+// Looks for the smallest singular value by inverse iteration. The diagonal alone won't do, since it
+// can look healthy when the matrix isn't. A zero there gives an infinity or a NaN, and so false.
+fn LeastSquares.responds_by(self, min_response: F64) -> Bool {
+  var rng = random.new(0)
+  var probe = List.filled_by(@triangle.size, _ => rng.normal())
+  for step in 0..8 {
+    length = math.dot(probe, probe).sqrt()
+    for edit entry in probe { entry *= min_response / length }
+    if step % 2 == 0 { @divide_transposed(edit probe) } else { @divide(edit probe) }
+    if not (math.dot(probe, probe) <= 1.0) { return false }
+  }
+
+  true
+}
+
+// Multiplies by the triangle's inverse.
+fn LeastSquares.divide(self, edit xs: [F64]) {
+  for i, row in reverse @triangle {
+    xs[i] = (xs[i] - math.dot(row[1..row.size - 1], xs[i + 1..])) / row[0]
+  }
+}
+
+fn LeastSquares.divide_transposed(self, edit xs: [F64]) {
+  for i, row in @triangle {
+    xs[i] /= row[0]
+    for offset in 1..row.size - 1 { xs[i + offset] -= row[offset] * xs[i] }
+  }
+}

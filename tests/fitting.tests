@@ -1,0 +1,97 @@
+import harmonics { Direction, Expansion, Sample, fit }
+import math { pi }
+import random
+import vectors { vec3 }
+import ./helpers { LowBand, are_near, pattern, random_directions, random_expansion }
+
+fn sampled(f: Expansion, directions: [Direction]) -> List<Sample> {
+  directions.map(direction => Sample { direction, value: f.value_at(direction) })
+}
+
+fn noise(count: Size, seed: Int) -> List<Sample> {
+  var rng = random.new(seed)
+  random_directions(count, seed).map(direction => Sample { direction, value: rng.normal() })
+}
+
+test "a fit finds the function that was sampled" (highest_band: LowBand, seed: Int) {
+  f = random_expansion(highest_band, seed)
+  found = fit(sampled(f, random_directions(2 * f.weights.size + 5, seed)), highest_band)
+  expect are_near(found.expansion.weights, f.weights, 1e-11)
+  expect found.rms_error < 1e-13
+}
+
+test "as many samples as weights are enough" { expect fit(noise(16, 1), 3).rms_error < 1e-12 }
+
+test "samples of one half of the sphere determine a coarse function" {
+  f = random_expansion(4, 1)
+  upper = random_directions(400, 1).filter(direction => direction.z > 0.0)
+  expect are_near(fit(sampled(f, upper), 4).expansion.weights, f.weights, 1e-11)
+}
+
+test "samples that disagree give their mean, and their spread as the error" {
+  at = vec3(0.0, 1.0, 0.0)
+  found = fit([Sample { direction: at, value: 1.0 }, Sample { direction: at, value: 5.0 }], 0)
+  expect found.expansion.mean().is_near(3.0, 1e-14)
+  expect found.rms_error.is_near(2.0, 1e-14)
+}
+
+// The counts lie either side of the solver's batches.
+test "no change to a weight would improve a fit" {
+  samples = noise(each(20, 63, 64, 65, 128, 200), 1)
+  smoothing = each(0.0, 0.01)
+  f = fit(samples, 3, smoothing).expansion
+  for band in 0..=3 {
+    for order in -band..=band {
+      wave = pattern(band, order)
+      var pull = 0.0
+      for sample in samples {
+        pull += (sample.value - f.value_at(sample.direction)) * wave.value_at(sample.direction)
+      }
+
+      resistance = smoothing * F64(band * (band + 1)) * f.dot(wave) / (4.0 * pi)
+      expect (pull / F64(samples.size)).is_near(resistance, 1e-14)
+    }
+  }
+}
+
+test "too few samples are refused" {
+  expect fit(noise(8, 1), 2) fails :underdetermined
+  expect fit(noise(8, 1), 100_000) fails :underdetermined
+  expect fit([], 0, each(0.0, 1.0)) fails :underdetermined
+}
+
+test "many samples that can't tell two functions apart are refused" {
+  around = List.filled_by(300, i => F64(i))
+  (directions, highest_band) = each(
+    (around.map(_ => vec3(1.0, 2.0, 3.0)), 1),  // One direction.
+    (around.map(a => vec3(a.cos(), a.sin(), 0.0)), 1),  // The equator.
+    (around.map(a => vec3(a.cos() + 1.0, a.sin(), 1.0 - a.cos())), 6),  // Another closed curve.
+    (around.map(a => vec3(a.cos(), a.sin(), a.floor_mod(2.0))), 2),  // Two rings.
+    (random_directions(300, 1).map(d => d * 0.01 + vec3(1.0, 1.0, 1.0)), 3),  // A small patch.
+    (random_directions(1200, 1).filter(d => d.z > 0.0), 14),  // A half, in fine detail.
+  )
+
+  expect fit(sampled(pattern(1, 1), directions), highest_band) fails :underdetermined
+}
+
+test "with smoothing, one sample gives a constant" {
+  found = fit([Sample { direction: vec3(1.0, 2.0, 3.0), value: 7.0 }], 3, each(1e-6, 1.0, 1e308))
+  expect found.expansion.minus(Expansion.constant(7.0)).energy() < 1e-20
+}
+
+test "samples with tiny patterns don't upset the rest" {
+  f = random_expansion(6, 1)
+  hair = each(1e-27, 1e-53, 1e-80, 1e-160)
+  directions = List.filled(64, vec3(hair, hair, 1.0)) + random_directions(128, 1)
+  expect are_near(fit(sampled(f, directions), 6).expansion.weights, f.weights, 1e-12)
+}
+
+test "a bad sample or setting is refused" {
+  good = noise(9, 1)
+  up = vec3(0.0, 0.0, 1.0)
+  expect fit(good + [Sample { direction: up, value: F64.nan() }], 1) fails :not_finite
+  expect fit(good + [Sample { direction: up, value: 1e308 }], 1) fails :too_large
+  expect fit(good + [Sample { direction: up * 0.0, value: 1.0 }], 1) fails :zero_direction
+  expect fit(good, 1, -1.0) fails :negative_smoothing
+  expect fit(good, 1, F64.nan()) fails :not_finite
+}
