@@ -60,3 +60,22 @@ fn rms_error(expansion: Expansion, samples: [Sample]) -> F64 fails Problem {
 
   error
 }
+
+// Fits a latitude-longitude map, such as a panorama or a planet's temperatures, far more quickly
+// than `fit` could. The rows run from +z down to -z, each goes from +x around through +y, and each
+// value is for the middle of its cell. There must be more than 2 * limit rows, and columns too.
+//
+// The lost energy is that of the detail in the map that didn't fit. It's found by subtraction, so
+// it's only accurate to the rounding of the map's whole energy.
+pub fn fit_map(values: [F64], columns: Size, limit: Band) -> Truncated fails Problem {
+  claim if succeeds { result.kept.highest_band == limit }
+
+  if columns == 0 or values.size % columns != 0 { fail :incomplete_row }
+  if min(values.size / columns, columns) <= 2 * limit { fail :map_too_coarse(2 * limit + 1) }
+  for value in values { check_finite(value) }
+
+  (weights, energy) = grid.project(values, columns, limit)
+  if not energy.is_finite() { fail :too_large }
+  kept = checked(limit, weights)
+  Truncated { kept, lost_energy: shortfall(kept, energy) }
+}

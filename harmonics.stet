@@ -12,6 +12,7 @@ import math { pi }
 import vectors { Vec3 }
 import extra/space { Quat }
 import ./lobe as lobes
+import ./numeric/grid
 import ./numeric/layout { band_start, weight_count }
 import ./numeric/least_squares { LeastSquares }
 import ./numeric/patterns { each_pattern }

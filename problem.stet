@@ -8,6 +8,8 @@ pub type Problem =
   | bad_lobe
   | underdetermined
   | negative_smoothing
+  | incomplete_row
+  | map_too_coarse(Size)  // The number of rows and of columns that are needed.
 
 pub Problem is Shown {
   fn text(self) -> Text {
@@ -20,6 +22,8 @@ pub Problem is Shown {
       :bad_lobe => "a lobe needs an angle from 0 to pi, or a finite power or sharpness of 0 or more"
       :underdetermined => "the samples are too few or too bunched for that many bands"
       :negative_smoothing => "smoothing can't be negative"
+      :incomplete_row => "the map's values don't make whole rows"
+      :map_too_coarse(needed) => "that many bands need a map of at least {needed} by {needed} cells"
     }
   }
 }
