@@ -1,0 +1,55 @@
+// Gives the package any numbers at all. It has to refuse them, or else keep its rules.
+import harmonics { Direction, Expansion, Lobe, Sample }
+import extra/space { Quat }
+import ./helpers { LowBand, random_expansion }
+
+type Step =
+  | add_lobe(Lobe, Direction)
+  | scale(F64)
+  | square
+  | turn(Direction, F64)
+  | blur(Lobe)
+  | refit(List<Sample>, F64)
+
+fn after(f: Expansion, step: Step) -> Expansion {
+  match step {
+    :add_lobe(lobe, axis) => f.plus(Expansion.from_lobe(lobe, axis, 3).kept)
+    :scale(factor) => f.scaled(factor)
+    :square => f.times_up_to(f, 4).kept
+    :turn(axis, angle) => f.rotated_about(axis, angle)
+    :blur(lobe) => f.convolved(lobe)
+    :refit(samples, smoothing) => harmonics.fit(samples, 1, smoothing).expansion
+  }
+}
+
+test "no run of calls lets in a NaN or an infinity" (steps: List<Step>) {
+  var f = random_expansion(2, 1)
+  for step in steps {
+    f = after(f, step) catch _ { continue }
+    expect f.energy().is_finite() and f.weights.all(weight => weight.is_finite())
+    if f.dominant_direction() is some(lean) { expect lean.length().is_near(1.0, 1e-15) }
+  }
+}
+
+test "any lobe that's accepted blurs without adding anything" (lobe: Lobe, band: LowBand) {
+  f = random_expansion(band, 1)
+  blurred = f.blurred(lobe) catch :bad_lobe { return }
+  expect blurred.integral() == f.integral()
+  expect blurred.band_energy(band) <= f.band_energy(band) * (1.0 + 1e-14)
+}
+
+test "any quaternion that's finite and isn't 0 keeps the energy" (parts: [F64; 4]) {
+  if parts.any(part => not part.is_finite()) or parts.all(part => part == 0.0) { return }
+  f = random_expansion(3, 1)
+  expect (f.rotated(Quat { parts }).energy() / f.energy()).is_near(1.0, 1e-14)
+}
+
+test "a refusal's message says what was wrong" {
+  var messages = List<Text>()
+  _ = Expansion.from_weights([1.0, 2.0]) catch problem { messages.push("{problem}") }
+  _ = harmonics.fit_map([1.0], 1, 3) catch problem { messages.push("{problem}") }
+  expect messages == [
+    "2 weights don't make whole bands, as 1, 4, 9 or 16 would",
+    "that many bands need a map of at least 7 by 7 cells",
+  ]
+}
