@@ -13,7 +13,19 @@
 2. A full product is the product in every direction, and its highest band is exactly the sum of its
    operands' highest bands.
 3. I never lose bands without being told how much energy went with them.
-4. Blurring keeps my function's total, and never strengthens a band.
+4. Blurring keeps my function's total, and never strengthens a band beyond rounding.
 5. A fit never makes up what my samples don't determine.
 6. I'm never given a dominant direction that's only rounding noise.
 7. A NaN or an infinity never gets into my function.
+
+## Other rules
+- A sum has the higher of its operands' highest bands, even if those cancel.
+- A limit above a function's or a product's highest band drops nothing, and adds no empty bands.
+- A function counts as balanced unless band 1's amplitude is over a billionth of the whole one's.
+  The caller can choose another share.
+- A fit is refused if some function could be 10^8 times smaller at the samples than it is overall.
+  Smoothing lifts that, unless it's too slight to matter, which is below about 1e-16.
+- A map needs more than twice as many rows, and columns, as the highest band that's asked for.
+- A point's lost energy is infinite. A lobe's or a map's is only accurate to the rounding of its
+  whole energy, and is never negative.
+- A function whose energy would overflow an F64 is refused, which takes weights of about 1e154.

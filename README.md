@@ -1,2 +1,78 @@
 # harmonics
-Smooth functions on a sphere, held as weights on spherical harmonics.
+Smooth functions on a sphere, such as the light that arrives at a point, a microphone's sensitivity or a planet's temperature. Each is held as an `Expansion`: a list of weights on the real spherical harmonics, in bands from coarse to fine. Adding, multiplying, rotating and blurring all work on the weights, and never go back to samples.
+
+Add it to a Stet program with `stet add DIR you/harmonics`, where DIR is this folder.
+
+```stet
+import vectors { vec3 }
+import you/harmonics { Expansion }
+
+fn main() {
+  up = vec3(0.0, 0.0, 1.0)
+  sun = Expansion.from_lobe(:gaussian(20.0), up, 16).kept
+  sky = sun.rotated_about(vec3(0.0, 1.0, 0.0), 0.5).plus(Expansion.constant(0.01))
+
+  // Let the light in through a round skylight, and keep bands 0 to 16 of the result.
+  skylight = Expansion.from_lobe(:cone(0.8), up, 16).kept
+  inside = sky.times_up_to(skylight, 16)
+  Console.print("energy lost: {inside.lost_energy.to_fixed(6)}")
+
+  on_floor = inside.kept.convolved(:cosine(1.0)).value_at(up)
+  Console.print("light on the floor: {on_floor.to_fixed(3)}")
+
+  if inside.kept.dominant_direction() is some(lean) {
+    Console.print("it comes from {lean.z.acos().to_fixed(2)} radians off the vertical")
+  }
+}
+```
+
+demo/main.stet is a longer example that draws its skies in the terminal. Build it with `stet build demo/main.stet -o tmp/demo`.
+
+## The calls
+| To | Call |
+|-|-|
+| Start from weights, or from a constant | `Expansion.from_weights(weights)`, `Expansion.constant(value)` |
+| Start from a lobe | `Expansion.from_lobe(lobe, axis, limit)` |
+| Fit scattered samples | `fit(samples, highest_band, smoothing = 0.0)`, which also gives the `rms_error` |
+| Fit a latitude-longitude map | `fit_map(values, columns, limit)` |
+| Combine | `plus`, `minus`, `scaled`, `times`, `times_up_to(other, limit)` |
+| Rotate | `rotated(quaternion)`, with a `Quat` from extra/space, or `rotated_about(axis, radians)` |
+| Blur | `blurred(lobe)` for a mean over the lobe, `convolved(lobe)` for an integral over it, or `filtered(band => gain)` |
+| Drop bands | `truncated(limit)` |
+| Integrate | `integral()`, `mean()`, `dot(other)`, `energy()`, `band_energy(band)` |
+| Read | `value_at(direction)`, `dominant_direction()`, `band(band)`, `weights`, `highest_band` |
+
+- A lobe is `:point`, `:cone(radians)`, `:cosine(power)`, `:cardioid(power)` or `:gaussian(sharpness)`, and lobe.stet gives their formulas.
+- Each call that takes a `limit` returns a `Truncated`, with the function that was `kept` and the `lost_energy`. Energy is the integral of a function's square.
+- The dominant direction is the one that the function leans toward, which isn't always its peak. A balanced function has none.
+- A direction is a vector of any length but 0. Bad data, such as a NaN or too few samples, fails with a `Problem`. A band or a `min_share` that's out of range is the caller's bug, and panics.
+- The weight for band l and order m is at index l² + l + m. The patterns are orthonormal and have no Condon–Shortley sign, so band 1 is y, z and x, each times √(3/4π). That's the order and the signs of ambisonics' ACN. Some graphics code negates the odd orders.
+
+## Speed
+Only time and memory limit the number of bands. These times are from bench/main.stet, on one core of a Xeon server. `fit` had two samples for each weight, and `fit_map` had 2L + 1 rows.
+
+| Highest band, L | 2 | 16 | 128 | 1000 | Grows as |
+|-|-:|-:|-:|-:|-|
+| `value_at` | 20 ns | 0.5 µs | 32 µs | 9 ms | L² |
+| `blurred` | 60 ns | 1.4 µs | 16 µs | 1.5 ms | L² |
+| `rotated` | 0.5 µs | 12 µs | 1.5 ms | 0.5 s | L³ |
+| `fit_map` | 1 µs | 70 µs | 22 ms | 25 s | L × cells |
+| `times` | 1.7 µs | 0.3 ms | 0.4 s | | L⁴, and 43 s at 400 |
+| `fit` | 6 µs | 8 ms | | | L⁴ × samples, and 14 s at 64 |
+
+## What's proved
+These hold for every call that returns a result. That good input does get a result is only tested.
+- `rotated` never mixes bands: each band of its result depends only on that band and the rotation.
+- A full product's highest band is the sum of its operands' highest bands.
+- `truncated` and `times_up_to` drop only the bands above the limit, and leave the other weights as they were. They work out the lost energy from exactly the weights that they dropped.
+- Adding, subtracting, scaling, rotating and blurring never lower the highest band.
+
+**Checked on every call:** a new function's weights and energy are finite.
+
+**Only tested:** all the arithmetic, which is compared with textbook formulas, numerical integration and values from mpmath and SymPy.
+- A rotation moves each value with its direction, and keeps each band's energy to 1 part in 10¹³, which was tried in every band up to 2200.
+- A product's values are the products of the values, which was tried up to band 310. Its rounding is relative to the whole product, so a band that's 10¹⁶ times weaker than the rest is noise.
+- The lost energies are right, including those of a lobe and a map.
+- A blur keeps the integral, and strengthens no band beyond rounding.
+- A fit is the closest to its samples, and is refused if they don't determine it.
+- The dominant direction is right, and rounding doesn't give a balanced function one.
