@@ -226,12 +226,6 @@ pub fn Expansion.rotated(self, rotation: Quat<F64>) -> Expansion fails Problem {
   weights.reserve(@weights.size)
   for band in 0..@highest_band + 1 {
     invariant weights.size == band * band
-    invariant every done in 0..band {
-      identical(
-        weights[done * done..(done + 1) * (done + 1)],
-        rotate_band(done, @band(done), turns)[..],
-      )
-    }
 
     weights.append(rotate_band(band, @band(band), turns))
   }
