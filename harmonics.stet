@@ -7,7 +7,6 @@ pub module
 
 part fitting
 
-import arrays
 import math { pi }
 import vectors { Vec3 }
 import extra/space { Quat }
@@ -69,8 +68,12 @@ fn turns_of(rotation: Quat<F64>) -> Turns fails Problem {
     largest = max(largest, part.abs())
   }
 
-  moderate = Quat { parts: arrays.map(rotation.parts, part => part / largest) }
-  Turns.of(moderate.normalize() else fail :zero_rotation)
+  if largest == 0.0 { fail :zero_rotation }
+
+  // As in `unit`, dividing first keeps the length in range.
+  var moderate = copy rotation
+  for edit part in moderate.parts { part /= largest }
+  Turns.of(moderate.normalize() else panic("its length is from 1 to 2"))
 }
 
 // Takes whole bands, so 1, 4, 9, 16 or any other square number of weights.
