@@ -11,6 +11,7 @@ import math { pi }
 import vectors { Vec3 }
 import extra/space { Quat }
 import ./lobe as lobes
+import ./numeric/energy { are_finite, energy_of }
 import ./numeric/grid
 import ./numeric/layout { band_start, weight_count }
 import ./numeric/least_squares { LeastSquares }
@@ -26,12 +27,19 @@ pub type Problem = problem.Problem
 // Only where it points matters, so it can have any length but 0.
 pub type Direction = Vec3<F64>
 
-// A function that gives a number for every direction. Its weights and its energy are always finite,
-// since a call that would break that fails with `:too_large`.
-pub type Expansion { pub readonly highest_band: Band, pub readonly weights: List<F64> }
-  where weights.size == weight_count(highest_band)
+// A function that gives a number for every direction.
+pub type Expansion {
+  pub readonly highest_band: Band,
+  pub readonly weights: List<F64>,
+  total_energy: F64,
+} where weights.size == weight_count(highest_band)
+  // No NaN or infinity ever gets in. A call that would overflow fails with `:too_large`.
+  claim are_finite(@weights)
+  claim @total_energy.is_finite() and @total_energy >= 0.0
 
-pub Expansion is Equal
+pub Expansion is Equal {
+  fn equals(self, other: Expansion) -> Bool { @weights == other.weights }
+}
 
 // What's left of a function after the bands above a limit were dropped. `lost_energy` is the
 // integral of the squared difference between `kept` and the whole function.
@@ -41,11 +49,10 @@ pub data Truncated { kept: Expansion, lost_energy: F64 }
 fn checked(highest_band: Band, take weights: List<F64>) -> Expansion fails Problem {
   require weights.size == weight_count(highest_band)
 
-  if not energy_of(weights).is_finite() { fail :too_large }
-  Expansion { highest_band, weights }
+  total_energy = energy_of(weights)
+  if not total_energy.is_finite() { fail :too_large }
+  Expansion { highest_band, weights, total_energy }
 }
-
-fn energy_of(weights: [F64]) -> F64 { math.dot(weights, weights) }
 
 fn check_finite(number: F64) fails Problem {
   if not number.is_finite() { fail :not_finite }
@@ -99,8 +106,7 @@ pub fn Expansion.from_lobe(lobe: Lobe, axis: Direction, limit: Band) -> Truncate
 
   var weights = List.filled(weight_count(limit), 0.0)
   each_pattern(unit(axis), limit, (i, value) => { weights[i] = value })
-  point = Expansion { highest_band: limit, weights }
-  kept = point.convolved(lobe)
+  kept = checked(limit, weights).convolved(lobe)
   Truncated { kept, lost_energy: shortfall(kept, lobe.energy()) }
 }
 
@@ -121,11 +127,17 @@ pub fn Expansion.value_at(self, direction: Direction) -> F64 fails Problem {
 }
 
 // The integral of the function's square.
-pub fn Expansion.energy(self) -> F64 { energy_of(@weights) }
+pub fn Expansion.energy(self) -> F64 { @total_energy }
+
+// The energy of some of the weights. They may be added up in another order than the whole was, and
+// that mustn't round them above it, or to infinity.
+fn Expansion.energy_of_part(self, part: [F64]) -> F64 { min(energy_of(part), @total_energy) }
 
 // One band's share of `energy`, which is 0 for a band above the highest.
 pub fn Expansion.band_energy(self, band: Band) -> F64 {
-  if band <= @highest_band { energy_of(@band(band)) } else { 0.0 }
+  claim 0.0 <= result <= @energy()
+
+  if band <= @highest_band { @energy_of_part(@band(band)) } else { 0.0 }
 }
 
 // The integral over the whole sphere, whose area is 4pi.
@@ -283,12 +295,14 @@ pub fn Expansion.truncated(self, limit: Band) -> Truncated {
 
   // Each weight is either kept as it was, or counted as lost.
   claim identical(result.kept.weights[..], @weights[..result.kept.weights.size])
-  claim identical(result.lost_energy, energy_of(@weights[result.kept.weights.size..]))
+  claim identical(result.lost_energy, @energy_of_part(@weights[result.kept.weights.size..]))
+  claim 0.0 <= result.lost_energy <= @energy()
 
   highest_band = min(@highest_band, limit)
   count = weight_count(highest_band)
+  low = @weights[..count]
   Truncated {
-    kept: Expansion { highest_band, weights: copy @weights[..count] },
-    lost_energy: energy_of(@weights[count..]),
+    kept: Expansion { highest_band, weights: copy low, total_energy: @energy_of_part(low) },
+    lost_energy: @energy_of_part(@weights[count..]),
   }
 }

@@ -59,3 +59,13 @@ test "truncating reports what it dropped" (highest_band: LowBand, limit: LowBand
 test "a tiny loss isn't hidden by a large function" {
   expect Expansion.from_weights([1e100, 0.0, 0.5, 0.0]).truncated(0).lost_energy == 0.25
 }
+
+// One after another, each small square rounds the total up by a whole step, which overflows. In a
+// long list they're added to each other first, and fit.
+test "a part of the largest function doesn't have an infinite energy" {
+  var weights = List.filled(81, 0.0)
+  weights[0] = 1.3407807929942594e154
+  for i in [1, 2, 9, 10] { weights[i] = 1.01e146 }
+  f = Expansion.from_weights(weights)
+  expect f.truncated(3).kept.energy() == f.energy()
+}
