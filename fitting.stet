@@ -37,7 +37,7 @@ pub fn fit(samples: [Sample], highest_band: Band, smoothing: F64 = 0.0) -> Fit f
   }
 
   weights = equations.solve(even_response * min_visibility) else fail :underdetermined
-  expansion = checked(highest_band, weights)
+  expansion = checked(highest_band, weights, no_noise)
   Fit { expansion, rms_error: rms_error(expansion, samples) }
 }
 
@@ -76,6 +76,6 @@ pub fn fit_map(values: [F64], columns: Size, limit: Band) -> Truncated fails Pro
 
   (weights, energy) = grid.project(values, columns, limit)
   if not energy.is_finite() { fail :too_large }
-  kept = checked(limit, weights)
+  kept = checked(limit, weights, no_noise)
   Truncated { kept, lost_energy: shortfall(kept, energy) }
 }

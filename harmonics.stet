@@ -11,10 +11,11 @@ import math { pi }
 import vectors { Vec3 }
 import extra/space { Quat }
 import ./lobe as lobes
-import ./numeric/energy { are_finite, energy_of }
+import ./numeric/energy { amplitude_of, are_finite, energy_of }
 import ./numeric/grid
 import ./numeric/layout { band_start, weight_count }
 import ./numeric/least_squares { LeastSquares }
+import ./numeric/noise { Noise, no_noise }
 import ./numeric/patterns { each_pattern }
 import ./numeric/product
 import ./numeric/rotation { Turns, rotate_band }
@@ -32,11 +33,13 @@ pub type Expansion {
   pub readonly highest_band: Band,
   pub readonly weights: List<F64>,
   total_energy: F64,
+  noise: Noise,
 } where weights.size == weight_count(highest_band)
   // No NaN or infinity ever gets in. A call that would overflow fails with `:too_large`.
   claim are_finite(@weights)
   claim @total_energy.is_finite() and @total_energy >= 0.0
 
+// Two functions with the same weights are equal, however they were made.
 pub Expansion is Equal {
   fn equals(self, other: Expansion) -> Bool { @weights == other.weights }
 }
@@ -45,13 +48,21 @@ pub Expansion is Equal {
 // integral of the squared difference between `kept` and the whole function.
 pub data Truncated { kept: Expansion, lost_energy: F64 }
 
-// Every result that could overflow is made here.
-fn checked(highest_band: Band, take weights: List<F64>) -> Expansion fails Problem {
+// Every result that could overflow is made here. `inherited` is its error before it was rounded.
+fn checked(highest_band: Band, take weights: List<F64>, inherited: Noise) -> Expansion
+    fails Problem {
   require weights.size == weight_count(highest_band)
 
   total_energy = energy_of(weights)
   if not total_energy.is_finite() { fail :too_large }
-  Expansion { highest_band, weights, total_energy }
+  noise = inherited.rounded(lean_of(weights), amplitude_of(weights, total_energy))
+  Expansion { highest_band, weights, total_energy, noise }
+}
+
+// Band 1, as a vector.
+fn lean_of(weights: [F64]) -> Direction {
+  [_, y, z, x, ..] = weights else return Vec3 { x: 0.0, y: 0.0, z: 0.0 }
+  Vec3 { x, y, z }
 }
 
 fn check_finite(number: F64) fails Problem {
@@ -68,7 +79,7 @@ fn unit(direction: Direction) -> Direction fails Problem {
   moderate / moderate.length()
 }
 
-fn turns_of(rotation: Quat<F64>) -> Turns fails Problem {
+fn unit_rotation(rotation: Quat<F64>) -> Quat<F64> fails Problem {
   var largest = 0.0
   for part in rotation.parts {
     check_finite(part)
@@ -80,7 +91,7 @@ fn turns_of(rotation: Quat<F64>) -> Turns fails Problem {
   // As in `unit`, dividing first keeps the length in range.
   var moderate = copy rotation
   for edit part in moderate.parts { part /= largest }
-  Turns.of(moderate.normalize() else panic("its length is from 1 to 2"))
+  moderate.normalize() else panic("its length is from 1 to 2")
 }
 
 // Takes whole bands, so 1, 4, 9, 16 or any other square number of weights.
@@ -89,13 +100,13 @@ pub fn Expansion.from_weights(weights: [F64]) -> Expansion fails Problem {
 
   highest_band = layout.highest_band_of(weights.size) else fail :incomplete_band(weights.size)
   for weight in weights { check_finite(weight) }
-  checked(highest_band, copy weights)
+  checked(highest_band, copy weights, no_noise)
 }
 
 // The function that has the same value in every direction.
 pub fn Expansion.constant(value: F64) -> Expansion fails Problem {
   check_finite(value)
-  checked(0, [value * (4.0 * pi).sqrt()])
+  checked(0, [value * (4.0 * pi).sqrt()], no_noise)
 }
 
 // A lobe around an axis, up to a band. Most lobes go on forever, so this says how much was left
@@ -106,7 +117,7 @@ pub fn Expansion.from_lobe(lobe: Lobe, axis: Direction, limit: Band) -> Truncate
 
   var weights = List.filled(weight_count(limit), 0.0)
   each_pattern(unit(axis), limit, (i, value) => { weights[i] = value })
-  kept = checked(limit, weights).convolved(lobe)
+  kept = checked(limit, weights, no_noise).convolved(lobe)
   Truncated { kept, lost_energy: shortfall(kept, lobe.energy()) }
 }
 
@@ -156,21 +167,21 @@ pub fn Expansion.dot(self, other: Expansion) -> F64 {
 // their values. There's none if the function is balanced, as a constant and two opposite lights
 // are.
 //
-// It counts as balanced unless band 1's amplitude is over `min_share` of the whole function's. The
-// default only rules out rounding, so raise it to rule out the noise in your measurements too.
+// It counts as balanced unless band 1's amplitude is over `min_share` of the whole function's, so
+// raise that to rule out the noise in your measurements. Whatever the share, there's also none if
+// band 1 could be rounding error from the calls that made the function.
 pub fn Expansion.dominant_direction(self, min_share: F64 = 1e-9) -> Direction? {
   require 0.0 <= min_share <= 1.0
 
-  if @highest_band == 0 { return none }
+  if @noise.could_explain(lean_of(@weights)) { return none }
 
   // Dividing by the largest weight keeps a faint function's squares from vanishing.
   var largest = 0.0
   for weight in @weights { largest = max(largest, weight.abs()) }
-  if largest == 0.0 { return none }
-
-  lean = Vec3 { x: @weights[3], y: @weights[1], z: @weights[2] } / largest
+  lean = lean_of(@weights) / largest
   amplitude = math.sum_of(@weights, weight => (weight / largest).powi(2)).sqrt()
-  if lean.length() > min_share * amplitude { lean.normalize() } else { none }
+  if not (lean.x.hypot(lean.y).hypot(lean.z) > min_share * amplitude) { return none }
+  (lean / lean.max_abs_component()).normalize()
 }
 
 pub fn Expansion.plus(self, other: Expansion) -> Expansion fails Problem {
@@ -194,14 +205,14 @@ fn Expansion.plus_multiple(self, other: Expansion, factor: F64) -> Expansion fai
   var weights = copy @weights
   weights.grow_to(weight_count(highest_band), 0.0)
   for i, weight in other.weights { weights[i] += factor * weight }
-  checked(highest_band, weights)
+  checked(highest_band, weights, @noise.plus(other.noise.scaled(factor)))
 }
 
 pub fn Expansion.scaled(self, factor: F64) -> Expansion fails Problem {
   claim if succeeds { result.highest_band == @highest_band }
 
   check_finite(factor)
-  checked(@highest_band, @weights.map(weight => weight * factor))
+  checked(@highest_band, @weights.map(weight => weight * factor), @noise.scaled(factor))
 }
 
 // The full product, which is exact apart from rounding.
@@ -209,7 +220,20 @@ pub fn Expansion.times(self, other: Expansion) -> Expansion fails Problem {
   claim if succeeds { result.highest_band == @highest_band + other.highest_band }
 
   weights = product.multiply(@highest_band, @weights, other.highest_band, other.weights)
-  checked(@highest_band + other.highest_band, weights)
+  error = @noise.whole * other.peak_bound() + other.noise.whole * @peak_bound()
+  noise = Noise.in_any_band(error, weights)
+  checked(@highest_band + other.highest_band, weights, noise)
+}
+
+// No value is further from 0 than this, so it's the most that multiplying can magnify an error.
+fn Expansion.peak_bound(self) -> F64 {
+  var bound = 0.0
+  for band in 0..=@highest_band {
+    amplitude = amplitude_of(@band(band), @band_energy(band))
+    bound += amplitude * (F64(2 * band + 1) / (4.0 * pi)).sqrt()
+  }
+
+  bound
 }
 
 // The product, without its bands above `limit`. It takes as long as `times`, since those bands have
@@ -232,11 +256,15 @@ pub fn Expansion.rotated(self, rotation: Quat<F64>) -> Expansion fails Problem {
   // Each band of the result is worked out from that band alone.
   claim if succeeds {
     every band in 0..=@highest_band {
-      identical(result.band(band), rotate_band(band, @band(band), turns_of(rotation))[..])
+      identical(
+        result.band(band),
+        rotate_band(band, @band(band), Turns.of(unit_rotation(rotation)))[..],
+      )
     }
   }
 
-  turns = turns_of(rotation)
+  normalized = unit_rotation(rotation)
+  turns = Turns.of(normalized)
   var weights = List<F64>()
   weights.reserve(@weights.size)
   for band in 0..@highest_band + 1 {
@@ -245,7 +273,7 @@ pub fn Expansion.rotated(self, rotation: Quat<F64>) -> Expansion fails Problem {
     weights.append(rotate_band(band, @band(band), turns))
   }
 
-  checked(@highest_band, weights)
+  checked(@highest_band, weights, @noise.rotated(normalized))
 }
 
 // Turns the function by an angle in radians, counterclockwise as seen from the tip of the axis.
@@ -279,14 +307,16 @@ pub fn Expansion.convolved(self, lobe: Lobe) -> Expansion fails Problem {
 pub fn Expansion.filtered(self, gain_of: fn(Band) -> F64) -> Expansion fails Problem {
   claim if succeeds { result.highest_band == @highest_band }
 
-  var weights = copy @weights
+  var weights = copy @weights, lean_gain = 0.0, largest_gain = 0.0
   for band in 0..=@highest_band {
     gain = gain_of(band)
     check_finite(gain)
+    if band == 1 { lean_gain = gain }
+    largest_gain = max(largest_gain, gain.abs())
     for edit weight in weights[band_start(band)..weight_count(band)] { weight *= gain }
   }
 
-  checked(@highest_band, weights)
+  checked(@highest_band, weights, @noise.filtered(lean_gain, largest_gain))
 }
 
 // Drops the bands above `limit`, if there are any.
@@ -301,8 +331,9 @@ pub fn Expansion.truncated(self, limit: Band) -> Truncated {
   highest_band = min(@highest_band, limit)
   count = weight_count(highest_band)
   low = @weights[..count]
+  noise = @noise.filtered(if limit == 0 { 0.0 } else { 1.0 }, 1.0)
   Truncated {
-    kept: Expansion { highest_band, weights: copy low, total_energy: @energy_of_part(low) },
+    kept: Expansion { highest_band, weights: copy low, total_energy: @energy_of_part(low), noise },
     lost_energy: @energy_of_part(@weights[count..]),
   }
 }

@@ -1,6 +1,8 @@
 // The sum of the squares of some weights. It's as quick as `math.dot`, but a proof can follow it,
 // and so can tell from a finite sum that every weight is finite.
 
+import math
+
 const lanes = 32
 
 pub spec fn are_finite(numbers: [F64]) -> Bool {
@@ -28,6 +30,16 @@ pub inline fn energy_of(weights: [F64]) -> F64 {
   }
 
   total
+}
+
+// The square root of `energy`, which is that of the weights, even if their squares have vanished.
+pub inline fn amplitude_of(weights: [F64], energy: F64) -> F64 {
+  if energy > 1e-280 { energy.sqrt() } else { faint_amplitude(weights) }
+}
+
+fn faint_amplitude(weights: [F64]) -> F64 {
+  boost = 1e200
+  math.sum_of(weights, weight => (weight * boost).powi(2)).sqrt() / boost
 }
 
 // Keeps a running sum in each lane of a vector.

@@ -53,3 +53,10 @@ test "a caller can ask for a clearer lean" {
   expect f.dominant_direction(0.59) == vec3(0.0, 0.0, 1.0)
   expect f.dominant_direction(0.61) is none
 }
+
+test "with no share asked for, the slightest real lean is given" {
+  slight = each(1e-20, 1e-160, 1e-300)
+  f = Expansion.from_weights([1.0, 3.0 * slight, 4.0 * slight, 0.0])
+  expect f.dominant_direction() is none
+  expect f.dominant_direction(0.0) is some(lean) and (lean - vec3(0.0, 0.6, 0.8)).length() < 1e-15
+}

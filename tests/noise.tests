@@ -1,0 +1,194 @@
+// Rounding noise must never be given a direction, and a real lean must never be taken for noise.
+import harmonics { Direction, Expansion, Lobe }
+import math { pi, tau }
+import vectors { vec3 }
+import ./helpers { pattern, random_directions, random_expansion }
+
+const axis = vec3(1.0, 2.0, 3.0)
+
+fn leans_along(f: Expansion, expected: Direction, tolerance: F64) -> Bool {
+  f.dominant_direction() is some(lean)
+    and (lean - expected / expected.length()).length() < tolerance
+}
+
+test "what's left after subtracting a full turn leans nowhere" {
+  f = Expansion.from_weights([1.0, 2.0, 3.0, 4.0]).scaled(each(1.0, 1e-300, 1e-318, 1e150))
+  left = f.minus(f.rotated_about(axis, tau))
+  expect left.dominant_direction(each(0.0, 1e-9)) is none
+}
+
+test "the rounding of the caller's own numbers leans nowhere" {
+  [a, b, sum] = [0.1, 0.2, 0.3].map(x => Expansion.from_weights([0.0, x, 0.0, 0.0])) else {
+    panic("there are three")
+  }
+
+  expect a.plus(b).minus(sum).weights[1] != 0.0
+  expect a.plus(b).minus(sum).dominant_direction() is none
+}
+
+test "noise that has piled up leans nowhere" {
+  f = random_expansion(1, 1)
+  var turned = f
+  for _ in 0..100_000 { turned = turned.rotated_about(axis, tau / 100_000.0) }
+  expect turned.minus(f).dominant_direction() is none
+}
+
+// The product of bands 2 and 5 has nothing below band 3, apart from rounding.
+test "dropping the bands that hid some noise doesn't give it a direction" {
+  (f, g) = (pattern(2, 1).rotated_about(axis, 1.0), pattern(5, 3).rotated_about(axis, 2.0))
+  product = f.times(g)
+  expect product.band_energy(1) > 0.0
+  expect f.times_up_to(g, 2).kept.dominant_direction() is none
+  expect product.filtered(band => if band == 1 { 1e20 } else { 1.0 }).dominant_direction() is none
+  expect product.blurred(:gaussian(1e-6)).dominant_direction() is none
+}
+
+type Identity =
+  | full_turn
+  | reordered_sum
+  | there_and_back
+  | blurs_commute
+  | distributes
+  | squares_turn
+
+// Subtracts one side of an identity from the other, which is 0 but for rounding.
+fn residue(identity: Identity, f: Expansion, g: Expansion) -> Expansion {
+  match identity {
+    :full_turn => f.rotated_about(axis, tau).minus(f)
+    :reordered_sum => f.plus(g.scaled(1e-8)).minus(f).minus(g.scaled(1e-8))
+    :there_and_back => f.scaled(pi).scaled(1.0 / pi).minus(f)
+    :blurs_commute =>
+      f.blurred(:cone(1.0)).blurred(:cosine(2.0)).minus(f.blurred(:cosine(2.0)).blurred(:cone(1.0)))
+    :distributes => f.times(f.plus(g)).minus(f.times(f)).minus(f.times(g))
+    :squares_turn => {
+      turned = f.rotated_about(axis, 1.0)
+      turned.times(turned).minus(f.times(f).rotated_about(axis, 1.0))
+    }
+  }
+}
+
+// Each of these takes 0 to 0.
+type Step =
+  | scale(i8)
+  | turn
+  | blur
+  | keep_up_to(Limit)
+  | boost(Limit)
+  | multiply
+  | add_itself
+  | sharpen
+  | unturn
+  | drop_up_to(Limit)
+
+type Limit = Int where 0 <= it <= 3
+type Steps = List<Step> where it.size <= 10
+
+fn after(f: Expansion, step: Step, other: Expansion) -> Expansion {
+  match step {
+    :scale(power) => f.scaled(F64(10).powi(power))
+    :turn => f.rotated_about(axis, 2.0)
+    :blur => f.blurred(:gaussian(2.0))
+    :keep_up_to(limit) => f.truncated(limit).kept
+    :drop_up_to(limit) => f.minus(f.truncated(limit).kept)
+    :boost(chosen) => f.filtered(band => if band == chosen { 1e9 } else { 1.0 })
+    :multiply => f.times_up_to(other, 3).kept
+    :add_itself => f.plus(f)
+    :sharpen => f.minus(f.blurred(:gaussian(2.0)))
+    :unturn => f.minus(f.rotated_about(vec3(0.0, 0.0, 1.0), pi))
+  }
+}
+
+test "no run of calls gives noise a direction" (
+  identity: Identity,
+  has_lean: Bool,
+  steps: Steps,
+  seed: u32,
+) {
+  f = random_expansion(2, seed).filtered(band => if band == 1 and not has_lean { 0.0 } else { 1.0 })
+  g = random_expansion(2, Int(seed) + 1)
+  var noise = residue(identity, f, g)
+  expect noise.dominant_direction(0.0) is none
+  for step in steps {
+    noise = after(noise, step, g) catch :too_large { return }
+    expect noise.dominant_direction(0.0) is none
+  }
+}
+
+test "a product doesn't hide the error of a light that was swamped" {
+  (bright, faint) =
+    (random_expansion(2, 1).scaled(F64(10).powi(each(0..=20))), random_expansion(2, 2))
+  recovered = bright.plus(faint).minus(bright)
+  other = random_expansion(2, 3)
+  expect recovered.minus(faint).times(other).dominant_direction(0.0) is none
+  expect recovered.times(other).minus(faint.times(other)).dominant_direction(0.0) is none
+}
+
+// A generated run found that an estimate of the whole error mustn't be able to cancel.
+test "noise that's sharpened again and again leans nowhere" {
+  (f, g) = (random_expansion(2, 268435456), random_expansion(2, 268435457))
+  var noise = residue(:distributes, f, g)
+  for step in [Step.sharpen, :sharpen, :sharpen, :unturn, :unturn, :blur, :sharpen, :multiply] {
+    noise = after(noise, step, g)
+  }
+
+  expect noise.dominant_direction(0.0) is none
+}
+
+fn lamp(toward: Direction) -> Expansion { Expansion.from_lobe(:gaussian(3.0), toward, 4).kept }
+
+test "a faint light is still found after a bright one is taken away" (seed: Int) {
+  bright = lamp(random_directions(1, seed)[0]).scaled(1e10)
+  expect leans_along(bright.plus(lamp(axis)).minus(bright), axis, 1e-5)
+}
+
+test "taking away a constant leaves the lean, however large it was" {
+  glare = Expansion.constant(1e100)
+  expect leans_along(lamp(axis).plus(glare).minus(glare), axis, 1e-14)
+}
+
+test "a running mean never loses its lean" {
+  var mean = lamp(-axis)
+  for frame in 0..5000 {
+    sample = lamp(axis).scaled(F64(1 + frame % 7))
+    mean = mean.plus(sample.minus(mean).scaled(0.1))
+  }
+
+  expect leans_along(mean, axis, 1e-12)
+  expect leans_along(mean.times(mean), axis, 1e-12)
+}
+
+test "a wave never loses its lean" {
+  var now = lamp(axis), before = lamp(axis)
+  for _ in 0..5000 {
+    pull = now.filtered(band => -1e-2 * F64(band * (band + 1)))
+    (now, before) = (now.scaled(2.0).minus(before).plus(pull), now)
+  }
+
+  expect leans_along(now, axis, 1e-8) or leans_along(now, -axis, 1e-8)  // It swings to and fro.
+  expect now.times(now).dominant_direction() is not none
+}
+
+test "a belief that's updated by one product after another never loses its lean" {
+  evidence = Expansion.from_lobe(:gaussian(each(0.1, 10.0)), axis, 4).kept
+  var belief = Expansion.constant(1.0)
+  for _ in 0..300 {
+    belief = belief.times_up_to(evidence, 4).kept.blurred(:gaussian(10.0))
+    belief = belief.scaled(1.0 / belief.integral())
+  }
+
+  expect leans_along(belief, axis, 1e-12)
+}
+
+test "a running mean of noise doesn't hide a light that comes later" {
+  noise = residue(:full_turn, lamp(axis), lamp(axis))
+  var mean = noise
+  for _ in 0..1000 { mean = mean.plus(noise.minus(mean).scaled(0.1)) }
+  expect mean.dominant_direction() is none
+  expect leans_along(mean.plus(lamp(axis)).times(lamp(axis)), axis, 1e-12)
+}
+
+test "how a function was made doesn't change what it equals" {
+  f = lamp(axis).times(lamp(axis))
+  expect Expansion.from_weights(f.weights) == f
+  expect f != f.scaled(2.0) and f != f.plus(pattern(9, 0).scaled(0.0))
+}
