@@ -11,6 +11,10 @@ pub data Fit { expansion: Expansion, rms_error: F64 }
 // amount of it could then be added to the answer, and half of an F64's digits wouldn't show it.
 const min_visibility = 1e-8
 
+// The share of its data that a fit is taken to get wrong, before bunched samples magnify that. It's
+// some 1,000 roundings.
+const fit_rounding = 1e-13
+
 // Finds the function up to `highest_band` that's closest to the samples, by least squares. They can
 // be anywhere and in any order, but the call fails with `:underdetermined` if they're too few or
 // too bunched to fix every weight. Like any interpolation, a fit can swing widely in a large gap.
@@ -36,9 +40,15 @@ pub fn fit(samples: [Sample], highest_band: Band, smoothing: F64 = 0.0) -> Fit f
     equations.add(factors, sample.value)
   }
 
-  weights = equations.solve(even_response * min_visibility) else fail :underdetermined
-  expansion = checked(highest_band, weights, no_noise)
-  Fit { expansion, rms_error: rms_error(expansion, samples) }
+  (weights, response) = equations.solve(even_response * min_visibility) else fail :underdetermined
+  found = checked(highest_band, weights, no_noise)
+  misfit = rms_error(found, samples)
+
+  // Least squares magnifies the rounding of its answer once, and that of its misfit twice.
+  visibility = response / even_response
+  error = fit_rounding * (found.amplitude() + misfit * (4.0 * pi).sqrt() / visibility) / visibility
+  noise = found.noise.plus(Noise.in_any_band(error, found.weights))
+  Fit { expansion: Expansion { ..found, noise }, rms_error: misfit }
 }
 
 // The integral of a pattern's squared slope is l(l + 1), where l is its band.
@@ -76,6 +86,7 @@ pub fn fit_map(values: [F64], columns: Size, limit: Band) -> Truncated fails Pro
 
   (weights, energy) = grid.project(values, columns, limit)
   if not energy.is_finite() { fail :too_large }
-  kept = checked(limit, weights, no_noise)
+  noise = Noise.in_any_band(fit_rounding * amplitude_of(values, energy), weights)
+  kept = checked(limit, weights, noise)
   Truncated { kept, lost_energy: shortfall(kept, energy) }
 }

@@ -140,6 +140,8 @@ pub fn Expansion.value_at(self, direction: Direction) -> F64 fails Problem {
 // The integral of the function's square.
 pub fn Expansion.energy(self) -> F64 { @total_energy }
 
+fn Expansion.amplitude(self) -> F64 { amplitude_of(@weights, @total_energy) }
+
 // The energy of some of the weights. They may be added up in another order than the whole was, and
 // that mustn't round them above it, or to infinity.
 fn Expansion.energy_of_part(self, part: [F64]) -> F64 { min(energy_of(part), @total_energy) }
@@ -173,14 +175,11 @@ pub fn Expansion.dot(self, other: Expansion) -> F64 {
 pub fn Expansion.dominant_direction(self, min_share: F64 = 1e-9) -> Direction? {
   require 0.0 <= min_share <= 1.0
 
-  if @noise.could_explain(lean_of(@weights)) { return none }
+  lean = lean_of(@weights)
+  if @noise.could_explain(lean) { return none }
+  if lean.x.hypot(lean.y).hypot(lean.z) <= min_share * @amplitude() { return none }
 
-  // Dividing by the largest weight keeps a faint function's squares from vanishing.
-  var largest = 0.0
-  for weight in @weights { largest = max(largest, weight.abs()) }
-  lean = lean_of(@weights) / largest
-  amplitude = math.sum_of(@weights, weight => (weight / largest).powi(2)).sqrt()
-  if not (lean.x.hypot(lean.y).hypot(lean.z) > min_share * amplitude) { return none }
+  // Dividing first keeps a faint lean's squares from vanishing.
   (lean / lean.max_abs_component()).normalize()
 }
 

@@ -65,30 +65,30 @@ simd fn eliminate_column(edit row: [F64], edit columns: [[F64; batch_size]]) {
   }
 }
 
-// Returns none if some change of length 1 to the unknowns moves the equations by less than
-// `min_response`, so that they can't tell which answer is right.
-pub fn LeastSquares.solve(edit self, min_response: F64) -> List<F64>? {
+// Returns the unknowns, and the least that a change of length 1 to them moves the equations. It's
+// none if that's less than `min_response`, so that they can't tell which answer is right.
+pub fn LeastSquares.solve(edit self, min_response: F64) -> (List<F64>, F64)? {
   @fold_batch()
-  if not @responds_by(min_response) { return none }
+  response = try @weakest_response(min_response)
 
   var unknowns = @triangle.map(row => row[row.size - 1])
   @divide(edit unknowns)
-  unknowns
+  (unknowns, response)
 }
 
 // Looks for the smallest singular value by inverse iteration. The diagonal alone won't do, since it
-// can look healthy when the matrix isn't. A zero there gives an infinity or a NaN, and so false.
-fn LeastSquares.responds_by(self, min_response: F64) -> Bool {
+// can look healthy when the matrix isn't. A zero there gives an infinity or a NaN, and so none.
+fn LeastSquares.weakest_response(self, min_response: F64) -> F64? {
   var rng = random.new(0)
   var probe = List.filled_by(@triangle.size, _ => rng.normal())
   for step in 0..8 {
     length = math.dot(probe, probe).sqrt()
     for edit entry in probe { entry *= min_response / length }
     if step % 2 == 0 { @divide_transposed(edit probe) } else { @divide(edit probe) }
-    if not (math.dot(probe, probe) <= 1.0) { return false }
+    if not (math.dot(probe, probe) <= 1.0) { return none }
   }
 
-  true
+  min_response / math.dot(probe, probe).sqrt()
 }
 
 // Multiplies by the triangle's inverse.

@@ -86,6 +86,41 @@ test "samples with tiny patterns don't upset the rest" {
   expect are_near(fit(sampled(f, directions), 6).expansion.weights, f.weights, 1e-12)
 }
 
+test "samples that are the same on opposite sides lean nowhere" (seed: Int) {
+  half = noise(20, seed)
+  opposite = half.map(sample => Sample { ..sample, direction: -sample.direction })
+  expect fit(half + opposite, each(1, 3), each(0.0, 1e-4)).expansion.dominant_direction(0.0) is none
+}
+
+// The narrower the patch, the more a fit magnifies its rounding.
+test "a patch of an even sky leans nowhere, and a patch of a tilted one leans its way" {
+  width = each(0.1, 1e-2, 1e-3, 3e-4)
+  patch = random_directions(50, 1).map(d => d * width + vec3(0.6, 0.0, 0.8))
+  even = Expansion.constant(1.0)
+  expect fit(sampled(even, patch), 1).expansion.dominant_direction(0.0) is none
+
+  tilted = fit(sampled(even.plus(pattern(1, -1)), patch), 1).expansion
+  expect tilted.dominant_direction() is some(lean) and lean.y.is_near(1.0, 1e-12)
+}
+
+test "samples that cancel each other lean nowhere, however bunched they are" {
+  width = each(1.0, 1e-2, 1e-3)
+  bunch = noise(50, 1)
+    .map(sample => Sample { ..sample, direction: sample.direction * width + vec3(0.6, 0.0, 0.8) })
+  negated = bunch.map(sample => Sample { ..sample, value: -sample.value })
+  expect fit(bunch + negated, 1).expansion.dominant_direction(0.0) is none
+}
+
+test "noisy samples of a light still lean toward it" {
+  light = Expansion.from_lobe(:cardioid(2.0), vec3(0.0, 0.0, 1.0), 2).kept
+  samples = noise(300, 1).map(sample => {
+    Sample { ..sample, value: light.value_at(sample.direction) + 0.05 * sample.value }
+  })
+
+  found = fit(samples, 4, each(0.0, 1e-4, 100.0)).expansion
+  expect found.dominant_direction() is some(lean) and lean.z > 0.98
+}
+
 test "a bad sample or setting is refused" {
   good = noise(9, 1)
   up = vec3(0.0, 0.0, 1.0)

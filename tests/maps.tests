@@ -1,7 +1,7 @@
 import harmonics { Expansion, fit_map }
 import math { pi }
 import vectors { vec3 }
-import ./helpers { LowBand, are_near, random_expansion }
+import ./helpers { LowBand, are_near, pattern, random_expansion }
 
 fn drawn(f: Expansion, rows: Size, columns: Size) -> List<F64> {
   var values = List<F64>()
@@ -38,6 +38,11 @@ test "a map that's bright in its top half leans up, and loses its sharp edge" {
   expect cut.kept.dominant_direction() is some(lean) and lean.z.is_near(1.0, 1e-14)
   expect cut.kept.mean().is_near(0.5, 1e-14)
   expect cut.lost_energy.is_near(pi / 4.0, 1e-4)
+}
+
+test "a balanced map leans nowhere, even if all its detail is above the limit" {
+  f = pattern(each(2, 3), 1).rotated_about(vec3(1.0, 2.0, 3.0), 1.0).scaled(each(1.0, 1e-200))
+  expect fit_map(drawn(f, 9, 10), 10, 1).kept.dominant_direction(0.0) is none
 }
 
 test "a map that's too coarse in either direction is refused" {
