@@ -53,6 +53,8 @@ pub fn fit(samples: [Sample], highest_band: Band, smoothing: F64 = 0.0) -> Fit f
 
 // The integral of a pattern's squared slope is l(l + 1), where l is its band.
 fn slope_penalties(highest_band: Band, scale: F64) -> List<F64> {
+  claim result.size == weight_count(highest_band)
+
   var penalties = List<F64>()
   for band in 0..=highest_band {
     penalties.grow_to(weight_count(band), scale * F64(band * (band + 1)).sqrt())

@@ -5,6 +5,8 @@
 
 pub module
 
+must not panic
+
 part fitting
 
 import math { pi }
@@ -80,18 +82,26 @@ fn unit(direction: Direction) -> Direction fails Problem {
 }
 
 fn unit_rotation(rotation: Quat<F64>) -> Quat<F64> fails Problem {
-  var largest = 0.0
-  for part in rotation.parts {
-    check_finite(part)
-    largest = max(largest, part.abs())
-  }
+  // It never lets a NaN into the angles.
+  claim if succeeds { are_finite(result.parts) }
 
+  (x, y, z, w) = (rotation.parts[0], rotation.parts[1], rotation.parts[2], rotation.parts[3])
+  for part in rotation.parts { check_finite(part) }
+  largest = max(max(x.abs(), y.abs()), max(z.abs(), w.abs()))
   if largest == 0.0 { fail :zero_rotation }
 
   // As in `unit`, dividing first keeps the length in range.
-  var moderate = copy rotation
-  for edit part in moderate.parts { part /= largest }
-  moderate.normalize() else panic("its length is from 1 to 2")
+  (a, b, c, d) = (x / largest, y / largest, z / largest, w / largest)
+  prove a.abs() <= 1.0 and b.abs() <= 1.0 and c.abs() <= 1.0 and d.abs() <= 1.0
+  prove largest / largest == 1.0 and -largest / largest == -1.0
+  prove x.abs() == largest or y.abs() == largest or z.abs() == largest or w.abs() == largest
+  prove if x.abs() == largest { a.abs() == 1.0 }
+  prove if y.abs() == largest { b.abs() == 1.0 }
+  prove if z.abs() == largest { c.abs() == 1.0 }
+  prove if w.abs() == largest { d.abs() == 1.0 }
+  length = (a * a + b * b + c * c + d * d).sqrt()
+  prove 0.9 <= length <= 2.1
+  Quat { parts: [a / length, b / length, c / length, d / length] }
 }
 
 // Takes whole bands, so 1, 4, 9, 16 or any other square number of weights.
@@ -263,7 +273,19 @@ pub fn Expansion.rotated(self, rotation: Quat<F64>) -> Expansion fails Problem {
   }
 
   normalized = unit_rotation(rotation)
-  turns = Turns.of(normalized)
+  weights = @turned_weights(Turns.of(normalized))
+  checked(@highest_band, weights, @noise.rotated(normalized))
+}
+
+fn Expansion.turned_weights(self, turns: Turns) -> List<F64> {
+  claim result.size == @weights.size
+  claim every band in 0..=@highest_band {
+    identical(
+      result[band_start(band)..weight_count(band)],
+      rotate_band(band, @band(band), turns)[..],
+    )
+  }
+
   var weights = List<F64>()
   weights.reserve(@weights.size)
   for band in 0..@highest_band + 1 {
@@ -272,7 +294,7 @@ pub fn Expansion.rotated(self, rotation: Quat<F64>) -> Expansion fails Problem {
     weights.append(rotate_band(band, @band(band), turns))
   }
 
-  checked(@highest_band, weights, @noise.rotated(normalized))
+  weights
 }
 
 // Turns the function by an angle in radians, counterclockwise as seen from the tip of the axis.
@@ -289,8 +311,7 @@ pub fn Expansion.blurred(self, lobe: Lobe) -> Expansion fails Problem {
   claim if succeeds { result.highest_band == @highest_band }
 
   if not lobe.is_valid() { fail :bad_lobe }
-  gains = lobe.gains(@highest_band)
-  @filtered(band => gains[band])
+  @with_gains(lobe.gains(@highest_band))
 }
 
 // Replaces each value with the integral of the function times the lobe, aimed that way. With
@@ -306,9 +327,14 @@ pub fn Expansion.convolved(self, lobe: Lobe) -> Expansion fails Problem {
 pub fn Expansion.filtered(self, gain_of: fn(Band) -> F64) -> Expansion fails Problem {
   claim if succeeds { result.highest_band == @highest_band }
 
+  @with_gains(List.filled_by(@highest_band + 1, band => gain_of(band)))
+}
+
+fn Expansion.with_gains(self, gains: [F64]) -> Expansion fails Problem {
+  require gains.size == @highest_band + 1
+
   var weights = copy @weights, lean_gain = 0.0, largest_gain = 0.0
-  for band in 0..=@highest_band {
-    gain = gain_of(band)
+  for band, gain in gains {
     check_finite(gain)
     if band == 1 { lean_gain = gain }
     largest_gain = max(largest_gain, gain.abs())

@@ -46,6 +46,8 @@ internal fn Lobe.energy(self) -> F64 {
 // How strong each band is, compared with that band of a point with the same integral. This is the
 // mean of the band's Legendre polynomial over the lobe, so it's from -1 to 1, and 1 for band 0.
 internal fn Lobe.gains(self, highest_band: Band) -> List<F64> {
+  claim result.size == highest_band + 1
+
   match self {
     :point => List.filled(highest_band + 1, 1.0)
     :cone(angle) => {
@@ -66,6 +68,8 @@ internal fn Lobe.gains(self, highest_band: Band) -> List<F64> {
 
 // Starts with 1 and `second`, and gives `next` each later band and the two gains below it.
 fn recurrence(highest_band: Band, second: F64, next: fn(F64, F64, F64) -> F64) -> List<F64> {
+  claim result.size == highest_band + 1
+
   var gains = List.filled(highest_band + 1, 1.0)
   if highest_band >= 1 { gains[1] = second }
   for band in 2..=highest_band {
@@ -78,6 +82,8 @@ fn recurrence(highest_band: Band, second: F64, next: fn(F64, F64, F64) -> F64) -
 // These are ratios of modified Bessel functions. Their recurrence magnifies errors by about
 // exp(band^2 / sharpness) on the way up, so unless the lobe is that sharp, it's run downward.
 fn gaussian_gains(sharpness: F64, highest_band: Band) -> List<F64> {
+  claim result.size == highest_band + 1
+
   if sharpness > F64(highest_band * highest_band + 1) {
     second = 1.0 / sharpness.tanh() - 1.0 / sharpness
     return recurrence(highest_band, second, (l, last, earlier) => {

@@ -10,6 +10,8 @@ import ./patterns { each_legendre }
 pub fn project(values: [F64], columns: Size, highest_band: Band) -> (List<F64>, F64) {
   require columns > 0, values.size % columns == 0
 
+  claim result.0.size == weight_count(highest_band)
+
   rows = values.size / columns
   longitudes = List.filled_by(columns, column => (F64(column) + 0.5) * tau / F64(columns))
   cosines = List.filled_by(highest_band + 1, m => longitudes.map(angle => (F64(m) * angle).cos()))
@@ -38,7 +40,8 @@ pub fn project(values: [F64], columns: Size, highest_band: Band) -> (List<F64>, 
 fn row_height(angle: F64, rows: Size) -> F64 {
   var total = 1.0
   for k in 1..=rows / 2 {
-    total -= 2.0 * (F64(2 * k) * angle).cos() / F64(4 * k * k - 1)
+    frequency = F64(2 * k)
+    total -= 2.0 * (frequency * angle).cos() / (frequency * frequency - 1.0)
   }
 
   2.0 * total / F64(rows)

@@ -16,9 +16,16 @@ pub type LeastSquares {
   batch: List<[F64; batch_size]>,
   waiting: Size,
 }
+  where batch.size == triangle.size + 1,
+    waiting < batch_size,
+    every i, row in triangle { row.size == batch.size - i }
+
+pub fn LeastSquares.unknown_count(self) -> Size { @triangle.size }
 
 // Each unknown adds (its penalty times its value)^2 to what's minimized.
 pub fn LeastSquares.new(penalties: [F64]) -> LeastSquares {
+  claim result.unknown_count() == penalties.size
+
   triangle = List.filled_by(penalties.size, i => {
     var row = List.filled(penalties.size + 1 - i, 0.0)
     row[0] = penalties[i]
@@ -29,12 +36,13 @@ pub fn LeastSquares.new(penalties: [F64]) -> LeastSquares {
 }
 
 pub fn LeastSquares.add(edit self, factors: [F64], value: F64) {
-  require factors.size == @triangle.size
+  require factors.size == @unknown_count()
+
+  claim @unknown_count() == old @unknown_count()
 
   for i, factor in factors { @batch[i][@waiting] = factor }
   @batch[factors.size][@waiting] = value
-  @waiting += 1
-  if @waiting == batch_size { @fold_batch() }
+  if @waiting + 1 == batch_size { @fold_batch() } else { @waiting += 1 }
 }
 
 fn LeastSquares.fold_batch(edit self) {
@@ -68,6 +76,8 @@ simd fn eliminate_column(edit row: [F64], edit columns: [[F64; batch_size]]) {
 // Returns the unknowns, and the least that a change of length 1 to them moves the equations. It's
 // none if that's less than `min_response`, so that they can't tell which answer is right.
 pub fn LeastSquares.solve(edit self, min_response: F64) -> (List<F64>, F64)? {
+  claim if result is some((unknowns, _)) { unknowns.size == old @unknown_count() }
+
   @fold_batch()
   response = try @weakest_response(min_response)
 
@@ -93,12 +103,16 @@ fn LeastSquares.weakest_response(self, min_response: F64) -> F64? {
 
 // Multiplies by the triangle's inverse.
 fn LeastSquares.divide(self, edit xs: [F64]) {
+  require xs.size == @triangle.size
+
   for i, row in reverse @triangle {
     xs[i] = (xs[i] - math.dot(row[1..row.size - 1], xs[i + 1..])) / row[0]
   }
 }
 
 fn LeastSquares.divide_transposed(self, edit xs: [F64]) {
+  require xs.size == @triangle.size
+
   for i, row in @triangle {
     xs[i] /= row[0]
     for offset in 1..row.size - 1 { xs[i + offset] -= row[offset] * xs[i] }

@@ -11,7 +11,7 @@ const boost = 1e150
 
 // Calls `visit` with the band, the order and the value of each Legendre function, for the orders
 // from 0 up. `radius` is the distance from the z axis, of a point on the unit sphere.
-pub fn each_legendre(z: F64, radius: F64, highest_band: Band, visit: fn(Band, Band, F64)) {
+pub inline fn each_legendre(z: F64, radius: F64, highest_band: Band, visit: fn(Band, Band, F64)) {
   var first = (0.25 / pi).sqrt(), first_boosts = 0
   for order in 0..=highest_band {
     m = F64(order)
@@ -42,7 +42,7 @@ pub fn each_legendre(z: F64, radius: F64, highest_band: Band, visit: fn(Band, Ba
 }
 
 // Calls `visit` with the index and the value of each pattern, in a direction of length 1.
-pub fn each_pattern(direction: Vec3<F64>, highest_band: Band, visit: fn(Size, F64)) {
+pub inline fn each_pattern(direction: Vec3<F64>, highest_band: Band, visit: fn(Size, F64)) {
   radius = direction.x.hypot(direction.y)
 
   // At a pole only order 0 has a value, so any angle will do. A subnormal radius counts as a

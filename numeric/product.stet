@@ -13,10 +13,14 @@ import ./quarter_turn { QuarterTurn }
 // z axis and phi is the angle around it. Both m and k run from -degree to degree, with a row for
 // each m. Those with m and k from 0 up determine the rest, so only they are ever worked out.
 type Series { degree: Band, re: List<F64>, im: List<F64> }
+  where re.size == (2 * degree + 1) * (2 * degree + 1), im.size == re.size
 
 // Returns the weights of bands 0 to `a_band + b_band`.
 pub fn multiply(a_band: Band, a: [F64], b_band: Band, b: [F64]) -> List<F64> {
   require a.size == weight_count(a_band), b.size == weight_count(b_band)
+  require Band.of(a_band + b_band) is not none
+
+  claim result.size == weight_count(a_band + b_band)
 
   (f, g) = (Series.of_weights(a_band, a), Series.of_weights(b_band, b))
   product = if a_band <= b_band { convolve(f, g) } else { convolve(g, f) }
@@ -24,13 +28,22 @@ pub fn multiply(a_band: Band, a: [F64], b_band: Band, b: [F64]) -> List<F64> {
 }
 
 fn Series.zero(degree: Band) -> Series {
+  claim result.degree == degree
+
   count = (2 * degree + 1) * (2 * degree + 1)
   Series { degree, re: List.filled(count, 0.0), im: List.filled(count, 0.0) }
 }
 
 fn Series.width(self) -> Size { 2 * @degree + 1 }
 
-fn Series.index(self, m: Int, k: Int) -> Size { (@degree + m) * @width() + @degree + k }
+fn Series.index(self, m: Int, k: Int) -> Size {
+  require -@degree <= m <= @degree, -@degree <= k <= @degree
+
+  // The rest of the row is there too.
+  claim result + @degree - k < @re.size
+
+  (@degree + m) * @width() + @degree + k
+}
 
 // Fills in the negative m and k. They follow from the function being real, and from (-theta, phi)
 // being the same direction as (theta, phi + pi).
@@ -49,7 +62,7 @@ fn Series.mirror(edit self) {
 
 // Calls `visit` with each band, m and k, and with how much of the term (m, k) there is in that
 // band's patterns of order m.
-fn each_link(highest_band: Band, visit: fn(Band, Band, Band, F64)) {
+inline fn each_link(highest_band: Band, visit: fn(Band, Band, Band, F64)) {
   for band in 0..=highest_band {
     matrix = QuarterTurn(band)
     norm = (F64(2 * band + 1) / (4.0 * pi)).sqrt()
@@ -61,6 +74,10 @@ fn each_link(highest_band: Band, visit: fn(Band, Band, Band, F64)) {
 }
 
 fn Series.of_weights(highest_band: Band, weights: [F64]) -> Series {
+  require weights.size == weight_count(highest_band)
+
+  claim result.degree == highest_band
+
   var series = Series.zero(highest_band)
   each_link(highest_band, (band, m, k, amount) => {
     at = series.index(m, k)
@@ -74,6 +91,8 @@ fn Series.of_weights(highest_band: Band, weights: [F64]) -> Series {
 
 // A weight is the integral of the function times its pattern, and a pattern is a sum of terms.
 fn Series.to_weights(self) -> List<F64> {
+  claim result.size == weight_count(@degree)
+
   integrals = @term_integrals()
   var weights = List.filled(weight_count(@degree), 0.0)
   each_link(@degree, (band, m, k, amount) => {
@@ -90,6 +109,8 @@ fn Series.to_weights(self) -> List<F64> {
 // The integral over the sphere of the function times each term's conjugate. The terms aren't
 // orthogonal there, because the area near theta goes as sin(theta).
 fn Series.term_integrals(self) -> Series {
+  claim result.degree == @degree
+
   // The integrals of cos(j theta), for j from -2 degree to degree. Those of the sines cancel.
   cosines = List.filled_by(3 * @degree + 1, i => {
     j = i - 2 * @degree
@@ -111,6 +132,10 @@ fn Series.term_integrals(self) -> Series {
 
 // The inner loop runs along a row of `wide`, so this is quickest if that has the higher degree.
 simd fn convolve(narrow: Series, wide: Series) -> Series {
+  require Band.of(narrow.degree + wide.degree) is not none
+
+  claim result.degree == narrow.degree + wide.degree
+
   var product = Series.zero(narrow.degree + wide.degree)
   for m in 0..=product.degree {
     for narrow_m in max(-narrow.degree, m - wide.degree)..=min(narrow.degree, m + wide.degree) {

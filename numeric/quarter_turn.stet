@@ -6,11 +6,18 @@ import ./layout { Band }
 
 // Only the upper triangle is stored, a row at a time. Each row is followed by a 0, which the
 // recurrence reads.
-pub type QuarterTurn { band: Band, entries: List<F64> }
+pub type QuarterTurn { pub readonly band: Band, entries: List<F64> }
+  where entries.size == row_start(band, band + 1)
 
-fn row_start(band: Band, row: Size) -> Size { row * (2 * band + 5 - row) / 2 }
+fn row_start(band: Band, row: Size) -> Size {
+  require row <= band + 1
+
+  row * (2 * band + 5 - row) / 2
+}
 
 pub fn QuarterTurn.new(band: Band) -> QuarterTurn {
+  claim result.band == band
+
   ladder = List.filled_by(band + 1, m => (F64(band - m) * F64(band + m + 1)).sqrt())
   var entries = List.filled(row_start(band, band + 1), 0.0)
 
@@ -57,6 +64,8 @@ simd fn fill_row(ladder: [F64], earlier: [F64], edit row: [F64]) {
 // The entries of a row, from the diagonal on.
 pub fn QuarterTurn.upper_row(self, row: Size) -> [F64] {
   require row <= @band
+
+  claim result.size == @band + 1 - row
 
   @entries[row_start(@band, row)..][..@band + 1 - row]
 }

@@ -39,6 +39,8 @@ pub fn rotate_band(band: Band, weights: [F64], turns: Turns) -> List<F64> {
 }
 
 fn turn_about_z(band: Band, edit weights: [F64], turn: Vec2<F64>) {
+  require weights.size == 2 * band + 1
+
   var multiple = turn
   for order in 1..=band {
     pair = Vec2 { x: weights[band + order], y: weights[band - order] }.rotate(multiple)
@@ -54,6 +56,8 @@ fn turn_about_z(band: Band, edit weights: [F64], turn: Vec2<F64>) {
 // Takes (x, y, z) to (z, -y, x), which is its own inverse. An entry of the matrix links two cosines
 // if its band, row and column have an even sum, and otherwise two sines.
 fn swap_x_and_z(band: Band, take weights: List<F64>, matrix: QuarterTurn) -> List<F64> {
+  require weights.size == 2 * band + 1, matrix.band == band
+
   claim result.size == old weights.size
 
   // The matrix is for complex patterns, of which order 0 has one and each other order has two.
