@@ -13,7 +13,7 @@ import math { pi }
 import vectors { Vec3 }
 import extra/space { Quat }
 import ./lobe as lobes
-import ./numeric/energy { amplitude_of, are_finite, energy_of }
+import ./numeric/energy { amplitude_of, are_finite, are_moderate, are_within, energy_of }
 import ./numeric/grid
 import ./numeric/layout { band_start, weight_count }
 import ./numeric/least_squares { LeastSquares }
@@ -50,10 +50,19 @@ pub Expansion is Equal {
 // integral of the squared difference between `kept` and the whole function.
 pub data Truncated { kept: Expansion, lost_energy: F64 }
 
+// Any two numbers this size can be added or multiplied, and are proved not to overflow an energy.
+const safe_size = 1e9
+
 // Every result that could overflow is made here. `inherited` is its error before it was rounded.
 fn checked(highest_band: Band, take weights: List<F64>, inherited: Noise) -> Expansion
     fails Problem {
   require weights.size == weight_count(highest_band)
+
+  claim if energy_of(old weights).is_finite() { succeeds } else { fails :too_large }
+  claim if are_moderate(old weights) { succeeds }
+  claim if succeeds {
+    result.highest_band == highest_band and identical(result.weights, old weights)
+  }
 
   total_energy = energy_of(weights)
   if not total_energy.is_finite() { fail :too_large }
@@ -71,7 +80,20 @@ fn check_finite(number: F64) fails Problem {
   if not number.is_finite() { fail :not_finite }
 }
 
+spec fn is_direction(v: Direction) -> Bool {
+  v.x.is_finite()
+    and v.y.is_finite()
+    and v.z.is_finite()
+    and (v.x != 0.0 or v.y != 0.0 or v.z != 0.0)
+}
+
+spec fn is_rotation(rotation: Quat<F64>) -> Bool {
+  are_finite(rotation.parts) and any part in rotation.parts { part != 0.0 }
+}
+
 fn unit(direction: Direction) -> Direction fails Problem {
+  claim succeeds == is_direction(direction)
+
   if not direction.is_finite() { fail :not_finite }
   largest = direction.max_abs_component()
   if largest == 0.0 { fail :zero_direction }
@@ -82,6 +104,8 @@ fn unit(direction: Direction) -> Direction fails Problem {
 }
 
 fn unit_rotation(rotation: Quat<F64>) -> Quat<F64> fails Problem {
+  claim succeeds == is_rotation(rotation)
+
   // It never lets a NaN into the angles.
   claim if succeeds { are_finite(result.parts) }
 
@@ -108,6 +132,11 @@ fn unit_rotation(rotation: Quat<F64>) -> Quat<F64> fails Problem {
 pub fn Expansion.from_weights(weights: [F64]) -> Expansion fails Problem {
   claim if succeeds { identical(result.weights[..], weights) }
 
+  spec is_whole = any band: Band { weights.size == (band + 1) * (band + 1) }
+
+  claim succeeds == (is_whole and energy_of(weights).is_finite())
+  claim if is_whole and are_moderate(weights) { succeeds }
+
   highest_band = layout.highest_band_of(weights.size) else fail :incomplete_band(weights.size)
   for weight in weights { check_finite(weight) }
   checked(highest_band, copy weights, no_noise)
@@ -115,6 +144,8 @@ pub fn Expansion.from_weights(weights: [F64]) -> Expansion fails Problem {
 
 // The function that has the same value in every direction.
 pub fn Expansion.constant(value: F64) -> Expansion fails Problem {
+  claim if value.abs() <= safe_size { succeeds }
+
   check_finite(value)
   checked(0, [value * (4.0 * pi).sqrt()], no_noise)
 }
@@ -142,6 +173,8 @@ pub fn Expansion.band(self, band: Band) -> [F64] {
 }
 
 pub fn Expansion.value_at(self, direction: Direction) -> F64 fails Problem {
+  claim succeeds == is_direction(direction)
+
   var total = 0.0
   each_pattern(unit(direction), @highest_band, (i, value) => { total += @weights[i] * value })
   total
@@ -193,10 +226,17 @@ pub fn Expansion.dominant_direction(self, min_share: F64 = 1e-9) -> Direction? {
   (lean / lean.max_abs_component()).normalize()
 }
 
+spec fn Expansion.is_safe(self) -> Bool { are_within(@weights, safe_size) }
+
+spec fn Expansion.weight_or_0(self, i: Int) -> F64 { @weights.get(i) else 0.0 }
+
 pub fn Expansion.plus(self, other: Expansion) -> Expansion fails Problem {
   claim if succeeds {
     result.highest_band == max(@highest_band, other.highest_band)
+      and every i, sum in result.weights { sum == @weight_or_0(i) + other.weight_or_0(i) }
   }
+
+  claim if @is_safe() and other.is_safe() { succeeds }
 
   @plus_multiple(other, 1.0)
 }
@@ -204,21 +244,49 @@ pub fn Expansion.plus(self, other: Expansion) -> Expansion fails Problem {
 pub fn Expansion.minus(self, other: Expansion) -> Expansion fails Problem {
   claim if succeeds {
     result.highest_band == max(@highest_band, other.highest_band)
+      and every i, difference in result.weights {
+        difference == @weight_or_0(i) - other.weight_or_0(i)
+      }
   }
+
+  claim if @is_safe() and other.is_safe() { succeeds }
 
   @plus_multiple(other, -1.0)
 }
 
 fn Expansion.plus_multiple(self, other: Expansion, factor: F64) -> Expansion fails Problem {
+  require factor == 1.0 or factor == -1.0
+
+  claim if succeeds {
+    result.highest_band == max(@highest_band, other.highest_band)
+      and every i, sum in result.weights { sum == @weight_or_0(i) + factor * other.weight_or_0(i) }
+  }
+
+  claim if @is_safe() and other.is_safe() { succeeds }
+
   highest_band = max(@highest_band, other.highest_band)
   var weights = copy @weights
   weights.grow_to(weight_count(highest_band), 0.0)
-  for i, weight in other.weights { weights[i] += factor * weight }
+  for i, weight in other.weights {
+    invariant every j in 0..i {
+      weights[j] == @weight_or_0(j) + factor * other.weight_or_0(j)
+    }
+
+    invariant every j in i..weights.size { identical(weights[j], @weight_or_0(j)) }
+
+    weights[i] += factor * weight
+  }
+
   checked(highest_band, weights, @noise.plus(other.noise.scaled(factor)))
 }
 
 pub fn Expansion.scaled(self, factor: F64) -> Expansion fails Problem {
   claim if succeeds { result.highest_band == @highest_band }
+  claim if succeeds {
+    every i, weight in @weights { result.weights[i] == weight * factor }
+  }
+
+  claim if @is_safe() and factor.abs() <= safe_size { succeeds }
 
   check_finite(factor)
   checked(@highest_band, @weights.map(weight => weight * factor), @noise.scaled(factor))
@@ -227,6 +295,11 @@ pub fn Expansion.scaled(self, factor: F64) -> Expansion fails Problem {
 // The full product, which is exact apart from rounding.
 pub fn Expansion.times(self, other: Expansion) -> Expansion fails Problem {
   claim if succeeds { result.highest_band == @highest_band + other.highest_band }
+
+  // It's only refused if the weights that it works out don't have a finite energy.
+  claim succeeds
+    == energy_of(product.multiply(@highest_band, @weights, other.highest_band, other.weights))
+      .is_finite()
 
   weights = product.multiply(@highest_band, @weights, other.highest_band, other.weights)
   error = @noise.whole * other.peak_bound() + other.noise.whole * @peak_bound()
@@ -253,6 +326,7 @@ pub fn Expansion.times_up_to(self, other: Expansion, limit: Band) -> Truncated f
   }
 
   claim if succeeds { identical(result, @times(other).truncated(limit)) }
+  claim succeeds == (@times(other) succeeds)
 
   @times(other).truncated(limit)
 }
@@ -271,6 +345,10 @@ pub fn Expansion.rotated(self, rotation: Quat<F64>) -> Expansion fails Problem {
       )
     }
   }
+
+  claim succeeds
+    == (is_rotation(rotation)
+      and energy_of(@turned_weights(Turns.of(unit_rotation(rotation)))).is_finite())
 
   normalized = unit_rotation(rotation)
   weights = @turned_weights(Turns.of(normalized))
@@ -301,9 +379,19 @@ fn Expansion.turned_weights(self, turns: Turns) -> List<F64> {
 pub fn Expansion.rotated_about(self, axis: Direction, angle: F64) -> Expansion fails Problem {
   claim if succeeds { result.highest_band == @highest_band }
 
+  claim succeeds
+    == (is_direction(axis) and angle.is_finite() and @rotated(turn_about(axis, angle)) succeeds)
+  claim if succeeds { identical(result, @rotated(turn_about(axis, angle))) }
+
+  @rotated(turn_about(axis, angle))
+}
+
+fn turn_about(axis: Direction, angle: F64) -> Quat<F64> fails Problem {
+  claim succeeds == (is_direction(axis) and angle.is_finite())
+
   check_finite(angle)
   along = unit(axis) * (angle / 2.0).sin_full_range()
-  @rotated(Quat { parts: [along.x, along.y, along.z, (angle / 2.0).cos_full_range()] })
+  Quat { parts: [along.x, along.y, along.z, (angle / 2.0).cos_full_range()] }
 }
 
 // Replaces each value with the mean of those around it, weighted by the lobe.

@@ -9,10 +9,12 @@ pub spec fn are_finite(numbers: [F64]) -> Bool {
   every number in numbers { number.is_finite() }
 }
 
-// Proofs about rounding stop at 1e60, so this is well short of where an energy really overflows.
-pub spec fn are_moderate(numbers: [F64]) -> Bool {
-  every number in numbers { number.abs() <= 1e20 }
+pub spec fn are_within(numbers: [F64], limit: F64) -> Bool {
+  every number in numbers { number.abs() <= limit }
 }
+
+// Proofs about rounding stop at 1e60, so this is well short of where an energy really overflows.
+pub spec fn are_moderate(numbers: [F64]) -> Bool { are_within(numbers, 1e20) }
 
 pub inline fn energy_of(weights: [F64]) -> F64 {
   claim if result.is_finite() { are_finite(weights) }

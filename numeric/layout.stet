@@ -18,6 +18,9 @@ pub fn index_of(band: Band, order: Int) -> Size {
 // Returns none if that many weights don't make up whole bands.
 pub fn highest_band_of(count: Size) -> Band? {
   claim if result is some(band) { weight_count(band) == count }
+  claim every band: Band {
+    if (band + 1) * (band + 1) == count { result == band }
+  }
 
   band = try Band.of(count.isqrt() - 1)
   if weight_count(band) == count { band } else { none }
