@@ -25,6 +25,15 @@ const fit_rounding = 1e-13
 pub fn fit(samples: [Sample], highest_band: Band, smoothing: F64 = 0.0) -> Fit fails Problem {
   claim if succeeds { result.expansion.highest_band == highest_band }
 
+  // Whether enough samples are too bunched is for the solver to say, which is only tested.
+  spec is_good = smoothing.is_finite()
+    and smoothing >= 0.0
+    and every sample in samples { is_direction(sample.direction) and sample.value.is_finite() }
+  spec needed = if smoothing > 0.0 { 1 } else { (highest_band + 1) * (highest_band + 1) }
+
+  claim if not is_good or samples.size < needed { fails }
+  claim if is_good { succeeds or fails :underdetermined or fails :too_large }
+
   check_finite(smoothing)
   if smoothing < 0.0 { fail :negative_smoothing }
   count = weight_count(highest_band)
@@ -81,6 +90,22 @@ fn rms_error(expansion: Expansion, samples: [Sample]) -> F64 fails Problem {
 // it's only accurate to the rounding of the map's whole energy.
 pub fn fit_map(values: [F64], columns: Size, limit: Band) -> Truncated fails Problem {
   claim if succeeds { result.kept.highest_band == limit }
+  claim if succeeds { result.lost_energy >= 0.0 and result.lost_energy.is_finite() }
+
+  // A good map is only refused if what's worked out from it overflows.
+  spec is_good = columns > 2 * limit
+    and values.size % columns == 0
+    and values.size > 2 * limit * columns
+    and are_finite(values)
+
+  claim if is_good {
+    succeeds
+      == (grid.project(values, columns, limit) is (weights, energy)
+        and energy.is_finite()
+        and energy_of(weights).is_finite())
+  } else {
+    fails
+  }
 
   if columns == 0 or values.size % columns != 0 { fail :incomplete_row }
   if min(values.size / columns, columns) <= 2 * limit { fail :map_too_coarse(2 * limit + 1) }

@@ -156,14 +156,32 @@ pub fn Expansion.constant(value: F64) -> Expansion fails Problem {
 pub fn Expansion.from_lobe(lobe: Lobe, axis: Direction, limit: Band) -> Truncated fails Problem {
   claim if succeeds { result.kept.highest_band == limit }
 
-  var weights = List.filled(weight_count(limit), 0.0)
-  each_pattern(unit(axis), limit, (i, value) => { weights[i] = value })
-  kept = checked(limit, weights, no_noise).convolved(lobe)
+  // The loss is never negative. That a Gaussian's isn't a NaN rests on `expm1`, and is only tested.
+  claim if succeeds {
+    result.lost_energy >= 0.0 or (lobe is :gaussian(_) and result.lost_energy.is_nan())
+  }
+
+  claim if not is_direction(axis) or not lobe.is_valid() { fails }
+  claim succeeds == (point_along(axis, limit) returns point and point.convolved(lobe) succeeds)
+
+  kept = point_along(axis, limit).convolved(lobe)
   Truncated { kept, lost_energy: shortfall(kept, lobe.energy()) }
 }
 
+fn point_along(axis: Direction, limit: Band) -> Expansion fails Problem {
+  claim if succeeds { is_direction(axis) and result.highest_band == limit }
+
+  var weights = List.filled(weight_count(limit), 0.0)
+  each_pattern(unit(axis), limit, (i, value) => { weights[i] = value })
+  checked(limit, weights, no_noise)
+}
+
 // Where nothing was lost, rounding can make the part seem larger than the whole.
-fn shortfall(part: Expansion, whole_energy: F64) -> F64 { max(whole_energy - part.energy(), 0.0) }
+fn shortfall(part: Expansion, whole_energy: F64) -> F64 {
+  claim whole_energy.is_nan() or result >= 0.0
+
+  max(whole_energy - part.energy(), 0.0)
+}
 
 // The weights of one band, from order -band to order band.
 pub fn Expansion.band(self, band: Band) -> [F64] {
@@ -217,6 +235,8 @@ pub fn Expansion.dot(self, other: Expansion) -> F64 {
 // band 1 could be rounding error from the calls that made the function.
 pub fn Expansion.dominant_direction(self, min_share: F64 = 1e-9) -> Direction? {
   require 0.0 <= min_share <= 1.0
+
+  claim if @highest_band == 0 or every weight in @band(1) { weight == 0.0 } { result is none }
 
   lean = lean_of(@weights)
   if @noise.could_explain(lean) { return none }
@@ -286,6 +306,7 @@ pub fn Expansion.scaled(self, factor: F64) -> Expansion fails Problem {
     every i, weight in @weights { result.weights[i] == weight * factor }
   }
 
+  claim if not factor.is_finite() { fails :not_finite }
   claim if @is_safe() and factor.abs() <= safe_size { succeeds }
 
   check_finite(factor)
@@ -398,6 +419,15 @@ fn turn_about(axis: Direction, angle: F64) -> Quat<F64> fails Problem {
 pub fn Expansion.blurred(self, lobe: Lobe) -> Expansion fails Problem {
   claim if succeeds { result.highest_band == @highest_band }
 
+  // A blur keeps the total exactly.
+  claim if succeeds { result.integral() == @integral() }
+
+  // That a lobe's gains are from -1 to 1, apart from rounding, is only tested.
+  claim (fails :bad_lobe) == not lobe.is_valid()
+  claim if lobe.is_valid() and @is_safe() and are_within(lobe.gains(@highest_band), safe_size) {
+    succeeds
+  }
+
   if not lobe.is_valid() { fail :bad_lobe }
   @with_gains(lobe.gains(@highest_band))
 }
@@ -407,6 +437,11 @@ pub fn Expansion.blurred(self, lobe: Lobe) -> Expansion fails Problem {
 // integral over that part of the sphere.
 pub fn Expansion.convolved(self, lobe: Lobe) -> Expansion fails Problem {
   claim if succeeds { result.highest_band == @highest_band }
+  claim if succeeds {
+    lobe.integral().is_finite() and result.weights[0] == @weights[0] * lobe.integral()
+  }
+
+  claim succeeds == (@blurred(lobe) returns blur and blur.scaled(lobe.integral()) succeeds)
 
   @blurred(lobe).scaled(lobe.integral())
 }
@@ -414,6 +449,9 @@ pub fn Expansion.convolved(self, lobe: Lobe) -> Expansion fails Problem {
 // Multiplies each band by a gain of your own.
 pub fn Expansion.filtered(self, gain_of: fn(Band) -> F64) -> Expansion fails Problem {
   claim if succeeds { result.highest_band == @highest_band }
+  claim if @is_safe() and every band in 0..=@highest_band { gain_of(band).abs() <= safe_size } {
+    succeeds
+  }
 
   @with_gains(List.filled_by(@highest_band + 1, band => gain_of(band)))
 }
@@ -421,8 +459,19 @@ pub fn Expansion.filtered(self, gain_of: fn(Band) -> F64) -> Expansion fails Pro
 fn Expansion.with_gains(self, gains: [F64]) -> Expansion fails Problem {
   require gains.size == @highest_band + 1
 
+  claim if succeeds {
+    result.highest_band == @highest_band and result.weights[0] == @weights[0] * gains[0]
+  }
+
+  claim never fails :bad_lobe
+  claim if @is_safe() and are_within(gains, safe_size) { succeeds }
+
   var weights = copy @weights, lean_gain = 0.0, largest_gain = 0.0
   for band, gain in gains {
+    invariant identical(weights[band * band..], @weights[band * band..])
+    invariant if band > 0 { identical(weights[0], @weights[0] * gains[0]) }
+    invariant if @is_safe() and are_within(gains, safe_size) { are_moderate(weights) }
+
     check_finite(gain)
     if band == 1 { lean_gain = gain }
     largest_gain = max(largest_gain, gain.abs())

@@ -34,6 +34,10 @@ internal fn Lobe.integral(self) -> F64 {
 
 // The integral of the lobe's square, which is a lobe of the same kind.
 internal fn Lobe.energy(self) -> F64 {
+  claim if @is_valid() and @integral().is_finite() and self is not :gaussian(_) {
+    not result.is_nan()
+  }
+
   match self {
     :point => F64.infinity()
     :cone(_) => @integral()
@@ -46,7 +50,7 @@ internal fn Lobe.energy(self) -> F64 {
 // How strong each band is, compared with that band of a point with the same integral. This is the
 // mean of the band's Legendre polynomial over the lobe, so it's from -1 to 1, and 1 for band 0.
 internal fn Lobe.gains(self, highest_band: Band) -> List<F64> {
-  claim result.size == highest_band + 1
+  claim result.size == highest_band + 1 and result[0] == 1.0
 
   match self {
     :point => List.filled(highest_band + 1, 1.0)
@@ -68,7 +72,7 @@ internal fn Lobe.gains(self, highest_band: Band) -> List<F64> {
 
 // Starts with 1 and `second`, and gives `next` each later band and the two gains below it.
 fn recurrence(highest_band: Band, second: F64, next: fn(F64, F64, F64) -> F64) -> List<F64> {
-  claim result.size == highest_band + 1
+  claim result.size == highest_band + 1 and result[0] == 1.0
 
   var gains = List.filled(highest_band + 1, 1.0)
   if highest_band >= 1 { gains[1] = second }
@@ -82,7 +86,7 @@ fn recurrence(highest_band: Band, second: F64, next: fn(F64, F64, F64) -> F64) -
 // These are ratios of modified Bessel functions. Their recurrence magnifies errors by about
 // exp(band^2 / sharpness) on the way up, so unless the lobe is that sharp, it's run downward.
 fn gaussian_gains(sharpness: F64, highest_band: Band) -> List<F64> {
-  claim result.size == highest_band + 1
+  claim result.size == highest_band + 1 and result[0] == 1.0
 
   if sharpness > F64(highest_band * highest_band + 1) {
     second = 1.0 / sharpness.tanh() - 1.0 / sharpness

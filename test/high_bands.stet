@@ -1,5 +1,5 @@
 // Checks the rules at sizes that are too slow for the other tests, on optimized code.
-import harmonics { Expansion }
+import harmonics { Expansion, Lobe }
 import random
 import vectors { vec3 }
 import extra/space { Quat }
@@ -49,6 +49,24 @@ fn check_lobe() {
   check("a sharp lobe's loss", cut.lost_energy, 1e-15)
 }
 
+// A recurrence has the longest to go wrong in a high band, and a narrow lobe leaves it no slack.
+fn check_blur() {
+  f = noise(2200, 1)
+  var worst = 0.0
+  for power in -18..=0 {
+    width = F64(10).pow(F64(power) / 2.0)
+    n = 1.0 / (width * width)
+    for lobe in [Lobe.cone(width), :cosine(n), :cardioid(n), :gaussian(n)] {
+      blurred = f.blurred(lobe)
+      for band in 0..=f.highest_band {
+        worst = max(worst, blurred.band_energy(band) / f.band_energy(band) - 1.0)
+      }
+    }
+  }
+
+  check("what a blur added to a band's energy", worst, 1e-13)
+}
+
 fn check_fit() {
   f = noise(30, 1)
   var rng = random.new(2)
@@ -64,5 +82,6 @@ fn main() {
   check_rotation()
   check_product()
   check_lobe()
+  check_blur()
   check_fit()
 }

@@ -1,7 +1,9 @@
 // Gives the package any numbers at all. It has to refuse them, or else keep its rules.
 import harmonics { Direction, Expansion, Lobe, Sample }
+import math { pi }
+import vectors { vec3 }
 import extra/space { Quat }
-import ./helpers { LowBand, random_expansion }
+import ./helpers { LowBand, random_directions, random_expansion }
 
 type Step =
   | add_lobe(Lobe, Direction)
@@ -10,6 +12,8 @@ type Step =
   | turn(Direction, F64)
   | blur(Lobe)
   | refit(List<Sample>, F64)
+
+fn is_direction(v: Direction) -> Bool { v.is_finite() and v != vec3(0.0, 0.0, 0.0) }
 
 fn after(f: Expansion, step: Step) -> Expansion {
   match step {
@@ -36,6 +40,41 @@ test "any lobe that's accepted blurs without adding anything" (lobe: Lobe, band:
   blurred = f.blurred(lobe) catch :bad_lobe { return }
   expect blurred.integral() == f.integral()
   expect blurred.band_energy(band) <= f.band_energy(band) * (1.0 + 1e-14)
+}
+
+test "any lobe that has a shape can be built, and loses no less than nothing" (
+  size: F64,
+  axis: Direction,
+  limit: LowBand,
+) {
+  if not size.is_finite() or not is_direction(axis) { return }
+  n = size.abs()
+  for lobe in [Lobe.cone(min(n, pi)), :cosine(n), :cardioid(n), :gaussian(n)] {
+    lost = Expansion.from_lobe(lobe, axis, limit).lost_energy
+    expect 0.0 <= lost <= 4.0 * pi * (1.0 + 1e-14)
+  }
+}
+
+test "any axis and angle that are finite turn a function" (axis: Direction, angle: F64) {
+  if not angle.is_finite() or not is_direction(axis) { return }
+  f = random_expansion(3, 1)
+  expect (f.rotated_about(axis, angle).energy() / f.energy()).is_near(1.0, 1e-14)
+}
+
+// The proofs that these succeed stop at a billion.
+test "a function is accepted at any size whose energy fits" {
+  size = F64(10).powi(each(-300, -150, -75, 0, 10, 75, 152))
+  f = random_expansion(6, 1).scaled(size)
+  expect Expansion.from_weights(f.weights) == f
+  expect Expansion.constant(size).mean().is_near(size, 1e-15 * size)
+  expect f.plus(f) == f.scaled(2.0) and f.minus(f) == f.scaled(0.0)
+  expect f.rotated_about(vec3(1.0, 2.0, 3.0), 1.0) succeeds
+  expect f.convolved(:cone(0.5)) succeeds
+  expect f.times(random_expansion(2, 2).scaled(0.1)) succeeds
+  expect harmonics.fit_map(List.filled(9, size), 3, 1).kept.mean().is_near(size, 1e-14 * size)
+
+  samples = random_directions(20, 1).map(direction => Sample { direction, value: size })
+  expect harmonics.fit(samples, 1).expansion.mean().is_near(size, 1e-14 * size)
 }
 
 test "any quaternion that's finite and isn't 0 keeps the energy" (parts: [F64; 4]) {
