@@ -187,6 +187,8 @@ fn shortfall(part: Expansion, whole_energy: F64) -> F64 {
 pub fn Expansion.band(self, band: Band) -> [F64] {
   require band <= @highest_band
 
+  claim identical(result, @weights[band * band..][..2 * band + 1])
+
   @weights[band_start(band)..weight_count(band)]
 }
 

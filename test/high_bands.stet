@@ -67,6 +67,16 @@ fn check_blur() {
   check("what a blur added to a band's energy", worst, 1e-13)
 }
 
+// The estimates of rounding have to cover it in high bands too, without swamping a real lean.
+fn check_noise() {
+  (f, g) = (noise(60, 1), noise(70, 2))
+  product = f.times(g)
+  apart = f.rotated_about(directions[0], 1.0).times(g.rotated_about(directions[0], 1.0))
+  left = product.rotated_about(directions[0], 1.0).minus(apart)
+  if left.times(g).dominant_direction(0.0) is not none { panic("noise was given a direction") }
+  if product.times(g).dominant_direction() is none { panic("a real lean was taken for noise") }
+}
+
 fn check_fit() {
   f = noise(30, 1)
   var rng = random.new(2)
@@ -83,5 +93,6 @@ fn main() {
   check_product()
   check_lobe()
   check_blur()
+  check_noise()
   check_fit()
 }

@@ -26,6 +26,13 @@ test "the rounding of the caller's own numbers leans nowhere" {
   expect a.plus(b).minus(sum).dominant_direction() is none
 }
 
+test "the coarse rounding of subnormal weights leans nowhere" {
+  f = random_expansion(1, 1).scaled(each(1e-315, 1e-318, 1e-321))
+  left = f.scaled(0.01).scaled(100.0).minus(f)
+  expect left.band(1).any(weight => weight != 0.0)
+  expect left.dominant_direction() is none
+}
+
 test "noise that has piled up leans nowhere" {
   f = random_expansion(1, 1)
   var turned = f
@@ -120,6 +127,7 @@ test "a product doesn't hide the error of a light that was swamped" {
   recovered = bright.plus(faint).minus(bright)
   other = random_expansion(2, 3)
   expect recovered.minus(faint).times(other).dominant_direction(0.0) is none
+  expect other.times(recovered.minus(faint)).dominant_direction(0.0) is none
   expect recovered.times(other).minus(faint.times(other)).dominant_direction(0.0) is none
 }
 
@@ -154,6 +162,16 @@ test "a running mean never loses its lean" {
   }
 
   expect leans_along(mean, axis, 1e-12)
+  expect leans_along(mean.times(mean), axis, 1e-12)
+}
+
+test "a slight lean survives a product after a long run" {
+  sky = Expansion.constant(1.0).plus(lamp(axis).scaled(0.01))
+  var mean = sky
+  for frame in 0..1000 {
+    mean = mean.plus(sky.scaled(F64(1 + frame % 7)).minus(mean).scaled(0.1))
+  }
+
   expect leans_along(mean.times(mean), axis, 1e-12)
 }
 
