@@ -41,6 +41,9 @@ pub type Expansion {
   claim are_finite(@weights)
   claim @total_energy.is_finite() and @total_energy >= 0.0
 
+  // The stored energy is never stale. `truncated` says when the sum can overflow all the same.
+  claim @total_energy == energy_of(@weights) or not energy_of(@weights).is_finite()
+
 // Two functions with the same weights are equal, however they were made.
 pub Expansion is Equal {
   fn equals(self, other: Expansion) -> Bool { @weights == other.weights }
@@ -496,8 +499,12 @@ pub fn Expansion.truncated(self, limit: Band) -> Truncated {
   count = weight_count(highest_band)
   low = @weights[..count]
   noise = @noise.filtered(if limit == 0 { 0.0 } else { 1.0 }, 1.0)
+
+  // At the very top of the range, adding up fewer squares in another order can round to infinity.
+  low_energy = energy_of(low)
+  total_energy = if low_energy.is_finite() { low_energy } else { @total_energy }
   Truncated {
-    kept: Expansion { highest_band, weights: copy low, total_energy: @energy_of_part(low), noise },
+    kept: Expansion { highest_band, weights: copy low, total_energy, noise },
     lost_energy: @energy_of_part(@weights[count..]),
   }
 }
