@@ -1,6 +1,10 @@
 # Notes
 
 ## Open questions
+- **Is rule 6 worth a slower product?** It can still be broken by a run of products that each
+  magnify the rounding a little, as README.md shows. Following that exactly would take about three
+  times the work in a product, and twice in what follows it. Assuming the worst instead would take
+  the direction away from an ordinary tracking loop within 25 steps. So the speed is kept.
 - **Is "the dominant direction" where the function leans, or where it peaks?** It's taken to be
   where it leans, which is the direction of band 1, as is usual in lighting and in sound. Two equal
   lights then give the direction halfway between them, and two opposite ones give none.
@@ -23,6 +27,10 @@
 - A limit above a function's or a product's highest band drops nothing, and adds no empty bands.
 - A function counts as balanced unless band 1's amplitude is over a billionth of the whole one's.
   The caller can choose another share.
+- Whatever the share, there's no direction once cancelling has left band 1 at about 1e-12 of what it
+  was made from, or a product has left it at about 1e-10 of its operands' product. A product has
+  none if one operand is nothing but such noise.
+- Two functions are equal if their weights are, though only one of them may have a direction.
 - A fit is refused if some function could be 10^8 times smaller at the samples than it is overall.
   Smoothing lifts that, unless it's too slight to matter, which is below about 1e-16.
 - A map needs more than twice as many rows, and columns, as the highest band that's asked for.

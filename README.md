@@ -44,7 +44,7 @@ demo/main.stet is a longer example that draws its skies in the terminal. Build i
 
 - A lobe is `:point`, `:cone(radians)`, `:cosine(power)`, `:cardioid(power)` or `:gaussian(sharpness)`, and lobe.stet gives their formulas.
 - Each call that takes a `limit` returns a `Truncated`, with the function that was `kept` and the `lost_energy`. Energy is the integral of a function's square.
-- The dominant direction is the one that the function leans toward, which isn't always its peak. A balanced function has none.
+- The dominant direction is the one that the function leans toward, which isn't always its peak. A balanced function has none, and nor has one whose lean could be rounding error.
 - A direction is a vector of any length but 0. Bad data, such as a NaN or too few samples, fails with a `Problem`. A band or a `min_share` that's out of range is the caller's bug, and panics.
 - The weight for band l and order m is at index l² + l + m. The patterns are orthonormal and have no Condon–Shortley sign, so band 1 is y, z and x, each times √(3/4π). That's the order and the signs of ambisonics' ACN. Some graphics code negates the odd orders.
 
@@ -54,25 +54,52 @@ Only time and memory limit the number of bands. These times are from bench/main.
 | Highest band, L | 2 | 16 | 128 | 1000 | Grows as |
 |-|-:|-:|-:|-:|-|
 | `value_at` | 20 ns | 0.5 µs | 32 µs | 9 ms | L² |
-| `blurred` | 60 ns | 1.4 µs | 16 µs | 1.5 ms | L² |
+| `blurred` | 90 ns | 1.4 µs | 16 µs | 1.5 ms | L² |
 | `rotated` | 0.5 µs | 12 µs | 1.5 ms | 0.5 s | L³ |
 | `fit_map` | 1 µs | 70 µs | 22 ms | 25 s | L × cells |
 | `times` | 1.7 µs | 0.3 ms | 0.4 s | | L⁴, and 43 s at 400 |
 | `fit` | 6 µs | 8 ms | | | L⁴ × samples, and 14 s at 64 |
 
 ## What's proved
-These hold for every call that returns a result. That good input does get a result is only tested.
-- `rotated` never mixes bands: each band of its result depends only on that band and the rotation.
+**For every function and call:**
+- No function has a NaN or an infinity among its weights, or as its energy. That's a claim on the type, so it covers calls that are added later. It holds because each new function's energy is checked on every call, and a finite energy is proved to need finite weights.
+- No call panics, if its band and `min_share` are in range and memory lasts.
+
+**Of the calls that give a result:**
+- `rotated` and `rotated_about` never mix bands: each band of the result depends only on that band and the rotation.
 - A full product's highest band is the sum of its operands' highest bands.
 - `truncated` and `times_up_to` drop only the bands above the limit, and leave the other weights as they were. They work out the lost energy from exactly the weights that they dropped.
+- No lost energy is negative. None is a NaN either, though for a Gaussian lobe that's only tested.
+- `blurred` keeps the integral exactly.
+- `plus`, `minus` and `scaled` do just that to each weight.
 - Adding, subtracting, scaling, rotating and blurring never lower the highest band.
+- A function whose band 1 is missing or all zeros has no dominant direction.
 
-**Checked on every call:** a new function's weights and energy are finite.
+**Which calls give a result.** Proofs about rounding can't reach the top of an F64's range, or follow a sine, so this is where they stop.
 
-**Only tested:** all the arithmetic, which is compared with textbook formulas, numerical integration and values from mpmath and SymPy.
+| Call | It's proved to | Only tested |
+|-|-|-|
+| `value_at` | succeed just when the direction is finite and isn't 0 | |
+| `from_weights` | succeed just for whole bands whose energy is finite, as it is for any weights up to 10²⁰ | Larger weights |
+| `constant`, `plus`, `minus`, `scaled`, `filtered` | succeed if no weight, value, factor or gain is beyond a billion | Larger numbers |
+| `blurred` | refuse a lobe that's out of range, and otherwise succeed if no weight or gain is beyond a billion | That a lobe's gains are from -1 to 1 |
+| `convolved`, `from_lobe` | refuse a bad lobe or axis, and otherwise only if a number that they work out isn't finite | That those are finite |
+| `times`, `times_up_to` | refuse only a product whose energy comes out infinite or NaN | That this takes a real overflow |
+| `rotated`, `rotated_about` | refuse what isn't a rotation, and otherwise only a result whose energy comes out infinite or NaN | The same |
+| `fit_map` | refuse a damaged or too coarse map, and otherwise only an energy that comes out infinite or NaN | The same |
+| `fit` | refuse a bad sample or smoothing, and too few samples. Any other refusal is `:underdetermined` or `:too_large` | That good samples are accepted, and bunched ones refused |
+
+`filtered` is only proved for the closures that this package passes it, but all that it does after calling yours is proved for any gains.
+
+## What's only tested
+The rest of the arithmetic is compared with textbook formulas, numerical integration and values from mpmath and SymPy.
 - A rotation moves each value with its direction, and keeps each band's energy to 1 part in 10¹³, which was tried in every band up to 2200.
 - A product's values are the products of the values, which was tried up to band 310. Its rounding is relative to the whole product, so a band that's 10¹⁶ times weaker than the rest is noise.
-- The lost energies are right, including those of a lobe and a map.
-- A blur keeps the integral, and strengthens no band beyond rounding.
-- A fit is the closest to its samples, and is refused if they don't determine it.
-- The dominant direction is right, and rounding doesn't give a balanced function one.
+- The energies are right, including those that a lobe and a map lose.
+- A blur strengthens no band beyond rounding, which was tried in every band up to 2200.
+- A fit is the closest to its samples.
+- The dominant direction is right, and rounding doesn't give a function one. Each function carries an estimate of its rounding error, so that also holds when large functions cancel, when the bands that hid the noise are dropped, and when a fit magnifies it. Thousands of steps of a running mean or a wave don't lose a real direction.
+
+That estimate isn't a bound, and it has two limits:
+- **A run of products can outgrow it.** If you multiply again and again by something that's largest where your function is nearly 0, the rounding there grows until it takes over, and it's then given a direction. A `:gaussian(50.0)` lobe, multiplied 7 times by a `:gaussian(3.0)` that faces the other way, does that. One product that magnifies the rounding that much is noticed.
+- **It starts with the numbers that you give.** `from_weights` takes its weights to be right to their last few digits, so a function that's saved and loaded forgets its error.
