@@ -4,7 +4,7 @@
 - **Is rule 6 worth a slower product?** It can still be broken by a run of products that each
   magnify the rounding a little, as README.md shows. Following that exactly would take about three
   times the work in a product, and twice in what follows it. Assuming the worst instead would take
-  the direction away from an ordinary tracking loop within 25 steps. So the speed is kept.
+  the direction away from an ordinary tracking loop in as few as 25 steps. So neither is done.
 - **Is "the dominant direction" where the function leans, or where it peaks?** It's taken to be
   where it leans, which is the direction of band 1, as is usual in lighting and in sound. Two equal
   lights then give the direction halfway between them, and two opposite ones give none.

@@ -83,10 +83,11 @@ Only time and memory limit the number of bands. These times are from bench/main.
 | `from_weights` | succeed just for whole bands whose energy is finite, as it is for any weights up to 10²⁰ | Larger weights |
 | `constant`, `plus`, `minus`, `scaled`, `filtered` | succeed if no weight, value, factor or gain is beyond a billion | Larger numbers |
 | `blurred` | refuse a lobe that's out of range, and otherwise succeed if no weight or gain is beyond a billion | That a lobe's gains are from -1 to 1 |
-| `convolved`, `from_lobe` | refuse a bad lobe or axis, and otherwise only if a number that they work out isn't finite | That those are finite |
+| `convolved`, `from_lobe` | refuse a bad lobe or axis, and otherwise only what `blurred` or `scaled` would, or patterns whose energy isn't finite | That any good lobe is accepted |
 | `times`, `times_up_to` | refuse only a product whose energy comes out infinite or NaN | That this takes a real overflow |
-| `rotated`, `rotated_about` | refuse what isn't a rotation, and otherwise only a result whose energy comes out infinite or NaN | The same |
+| `rotated` | refuse what isn't a rotation, and otherwise only a result whose energy comes out infinite or NaN | The same |
 | `fit_map` | refuse a damaged or too coarse map, and otherwise only an energy that comes out infinite or NaN | The same |
+| `rotated_about` | refuse a bad axis or angle, and otherwise only what `rotated` would | That any other axis and angle make a rotation |
 | `fit` | refuse a bad sample or smoothing, and too few samples. Any other refusal is `:underdetermined` or `:too_large` | That good samples are accepted, and bunched ones refused |
 
 `filtered` is only proved for the closures that this package passes it, but all that it does after calling yours is proved for any gains.

@@ -172,11 +172,19 @@ pub fn Expansion.from_lobe(lobe: Lobe, axis: Direction, limit: Band) -> Truncate
 }
 
 fn point_along(axis: Direction, limit: Band) -> Expansion fails Problem {
-  claim if succeeds { is_direction(axis) and result.highest_band == limit }
+  claim if succeeds { result.highest_band == limit }
+  claim succeeds
+    == (is_direction(axis) and energy_of(pattern_values(unit(axis), limit)).is_finite())
 
-  var weights = List.filled(weight_count(limit), 0.0)
-  each_pattern(unit(axis), limit, (i, value) => { weights[i] = value })
-  checked(limit, weights, no_noise)
+  checked(limit, pattern_values(unit(axis), limit), no_noise)
+}
+
+fn pattern_values(direction: Direction, highest_band: Band) -> List<F64> {
+  claim result.size == weight_count(highest_band)
+
+  var values = List.filled(weight_count(highest_band), 0.0)
+  each_pattern(direction, highest_band, (i, value) => { values[i] = value })
+  values
 }
 
 // Where nothing was lost, rounding can make the part seem larger than the whole.

@@ -50,6 +50,16 @@ test "dropping the bands that hid some noise doesn't give it a direction" {
   expect product.blurred(:gaussian(1e-6)).dominant_direction() is none
 }
 
+test "two beams that don't overlap have a product that leans nowhere" {
+  [ahead, behind] = [axis, -axis].map(
+    toward => Expansion.from_lobe(:gaussian(25.0), toward, 50).kept
+  ) else {
+    panic("there are two")
+  }
+
+  expect ahead.times(behind).dominant_direction(0.0) is none
+}
+
 type Identity =
   | full_turn
   | reordered_sum
