@@ -130,6 +130,24 @@ fn Series.term_integrals(self) -> Series {
   integrals
 }
 
+// Adds a complex number times one row to another. Writing to plain slices keeps an unoptimized
+// build from testing the `where` of a Series at each step.
+inline fn add_multiple(
+  edit sum_re: [F64],
+  edit sum_im: [F64],
+  factor: (F64, F64),
+  row_re: [F64],
+  row_im: [F64],
+) {
+  require sum_im.size == sum_re.size, row_re.size == sum_re.size, row_im.size == sum_re.size
+
+  (re, im) = factor
+  for i in 0..sum_re.size {
+    sum_re[i] += re * row_re[i] - im * row_im[i]
+    sum_im[i] += re * row_im[i] + im * row_re[i]
+  }
+}
+
 // The inner loop runs along a row of `wide`, so this is quickest if that has the higher degree.
 simd fn convolve(narrow: Series, wide: Series) -> Series {
   require Band.of(narrow.degree + wide.degree) is not none
@@ -147,12 +165,13 @@ simd fn convolve(narrow: Series, wide: Series) -> Series {
         from = wide.index(m - narrow_m, first_k - narrow_k)
         to = product.index(m, first_k)
         (wide_re, wide_im) = (wide.re[from..][..count], wide.im[from..][..count])
-        edit product_re = product.re[to..][..count]
-        edit product_im = product.im[to..][..count]
-        for i in 0..count {
-          product_re[i] += re * wide_re[i] - im * wide_im[i]
-          product_im[i] += re * wide_im[i] + im * wide_re[i]
-        }
+        add_multiple(
+          edit product.re[to..][..count],
+          edit product.im[to..][..count],
+          (re, im),
+          wide_re,
+          wide_im,
+        )
       }
     }
   }
