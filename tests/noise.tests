@@ -220,3 +220,29 @@ test "how a function was made doesn't change what it equals" {
   expect Expansion.from_weights(f.weights) == f
   expect f != f.scaled(2.0) and f != f.plus(pattern(9, 0).scaled(0.0))
 }
+
+test "what's left when lights are taken away one at a time leans nowhere, even in a product" {
+  lights = List.filled_by(4, i => random_expansion(2, i).scaled(F64(1e-4).powi(i)))
+  var left = Expansion.constant(0.0)
+  for light in lights { left = left.plus(light) }
+  for light in lights { left = left.minus(light) }
+  expect left.times(random_expansion(2, 9)).dominant_direction(0.0) is none
+}
+
+// The true product is the same on both sides, and at most 1e-18, so the rounding takes over.
+test "a beam that's shaded again and again until it's balanced leans nowhere" {
+  var beam = Expansion.from_lobe(:cardioid(30.0), axis, 30).kept
+  shade = Expansion.from_lobe(:cardioid(3.0), -axis, 3).kept
+  for _ in 0..10 { beam = beam.times(shade) }
+  expect beam.dominant_direction(0.0) is none
+}
+
+test "multiplying a running mean by 1 keeps its slight lean" {
+  sky = Expansion.constant(1.0).plus(lamp(axis).scaled(1e-4))
+  var mean = sky
+  for frame in 0..200 {
+    mean = mean.plus(sky.scaled(F64(1 + frame % 7)).minus(mean).scaled(0.1))
+  }
+
+  expect leans_along(mean.times(Expansion.constant(1.0)), axis, 1e-9)
+}
