@@ -1,10 +1,13 @@
 # Notes
 
 ## Open questions
-- **Is rule 6 worth a slower product?** It can still be broken by a run of products that each
-  magnify the rounding a little, as README.md shows. Following that exactly would take about three
-  times the work in a product, and twice in what follows it. Assuming the worst instead would take
-  the direction away from an ordinary tracking loop in as few as 25 steps. So neither is done.
+- **Is rule 6 worth its price?** It's taken to be. Each weight has an estimate of its error beside
+  it, which doubles a function's memory, and makes most calls take about twice as long, and a sum
+  four times or more. The estimate can also outgrow a real lean in a long loop, as README.md shows.
+  A cheaper one, for band 1 alone, can't follow noise through a product.
+- **May rule 6 give way after some 35 squarings in a row?** A constant that's 1 but for rounding,
+  squared 38 times, less 1, and times a lobe, is given a direction. Ruling that out would take the
+  direction from any loop that squares and normalizes a beam about that often, which seems likelier.
 - **Is "the dominant direction" where the function leans, or where it peaks?** It's taken to be
   where it leans, which is the direction of band 1, as is usual in lighting and in sound. Two equal
   lights then give the direction halfway between them, and two opposite ones give none.
@@ -28,8 +31,8 @@
 - A function counts as balanced unless band 1's amplitude is over a billionth of the whole one's.
   The caller can choose another share.
 - Whatever the share, there's no direction once cancelling has left band 1 at about 1e-12 of what it
-  was made from, or a product has left it at about 1e-10 of its operands' product. A product has
-  none if one operand is nothing but such noise.
+  was made from, or one product or several have left it at about 1e-10 of their operands' product.
+  A product has none if one operand is nothing but such noise.
 - Two functions are equal if their weights are, though only one of them may have a direction.
 - A fit is refused if some function could be 10^8 times smaller at the samples than it is overall.
   Smoothing lifts that, unless it's too slight to matter, which is below about 1e-16.

@@ -99,8 +99,9 @@ The rest of the arithmetic is compared with textbook formulas, numerical integra
 - The energies are right, including those that a lobe and a map lose.
 - A blur strengthens no band beyond rounding, which was tried in every band up to 2200.
 - A fit is the closest to its samples.
-- The dominant direction is right, and rounding doesn't give a function one. Each function carries an estimate of its rounding error, so that also holds when large functions cancel, when the bands that hid the noise are dropped, and when a fit magnifies it. Thousands of steps of a running mean or a wave don't lose a real direction.
+- The dominant direction is right, and rounding doesn't give a function one. Each weight carries an estimate of its rounding error, so that also holds when large functions cancel, at once or in stages, when the bands that hid the noise are dropped, and when a fit or a run of products magnifies it. Thousands of steps of a running mean or a wave don't lose a real direction, and nor do hundreds of products that track or sharpen a beam.
 
-That estimate isn't a bound, and it has two limits:
-- **A run of products can outgrow it.** If you multiply again and again by something that's largest where your function is nearly 0, the rounding there grows until it takes over, and it's then given a direction. A `:gaussian(50.0)` lobe, multiplied 7 times by a `:gaussian(3.0)` that faces the other way, does that. One product that magnifies the rounding that much is noticed.
+That estimate isn't a bound, and it has these limits:
+- **It can miss noise, rarely.** It's made of errors that look random and are far too large, and those can cancel by luck, as they did once in 20 million tries. It also falls behind an error in a function's scale after some 35 squarings in a row, since it can't tell whether you normalized them.
+- **It can outgrow a real lean in a long loop.** That happens if the loop is chaotic, or is only kept stable by numbers that you read from the function, since those carry no estimate. Normalizing did no harm in the loops that were tried. But a loop that multiplies by a lobe and subtracts `Expansion.constant(f.mean())` can lose its direction after a few hundred rounds. Subtract `f.truncated(0).kept` instead, or start the estimate again with `Expansion.from_weights(f.weights)`.
 - **It starts with the numbers that you give.** `from_weights` takes its weights to be right to their last few digits, so a function that's saved and loaded forgets its error.

@@ -50,13 +50,14 @@ pub fn fit(samples: [Sample], highest_band: Band, smoothing: F64 = 0.0) -> Fit f
   }
 
   (weights, response) = equations.solve(even_response * min_visibility) else fail :underdetermined
-  found = checked(highest_band, weights, no_noise)
+  found = checked(highest_band, weights, noises.zero(highest_band))
   misfit = rms_error(found, samples)
 
   // Least squares magnifies the rounding of its answer once, and that of its misfit twice.
   visibility = response / even_response
   error = fit_rounding * (found.amplitude() + misfit * (4.0 * pi).sqrt() / visibility) / visibility
-  noise = found.noise.plus(Noise.in_any_band(error, found.weights))
+  var noise = copy found.noise
+  noises.add_to_all(edit noise, found.weights, error)
   Fit { expansion: Expansion { ..found, noise }, rms_error: misfit }
 }
 
@@ -113,7 +114,8 @@ pub fn fit_map(values: [F64], columns: Size, limit: Band) -> Truncated fails Pro
 
   (weights, energy) = grid.project(values, columns, limit)
   if not energy.is_finite() { fail :too_large }
-  noise = Noise.in_any_band(fit_rounding * amplitude_of(values, energy), weights)
+  var noise = noises.zero(limit)
+  noises.add_to_all(edit noise, weights, fit_rounding * amplitude_of(values, energy))
   kept = checked(limit, weights, noise)
   Truncated { kept, lost_energy: shortfall(kept, energy) }
 }

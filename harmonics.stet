@@ -17,7 +17,7 @@ import ./numeric/energy { amplitude_of, are_finite, are_moderate, are_within, en
 import ./numeric/grid
 import ./numeric/layout { band_start, weight_count }
 import ./numeric/least_squares { LeastSquares }
-import ./numeric/noise { Noise, no_noise }
+import ./numeric/noise as noises
 import ./numeric/patterns { each_pattern }
 import ./numeric/product
 import ./numeric/rotation { Turns, rotate_band }
@@ -35,8 +35,8 @@ pub type Expansion {
   pub readonly highest_band: Band,
   pub readonly weights: List<F64>,
   total_energy: F64,
-  noise: Noise,
-} where weights.size == weight_count(highest_band)
+  noise: List<F64>,  // Stands for each weight's rounding error, as numeric/noise.stet explains.
+} where weights.size == weight_count(highest_band), noise.size == weights.size
   // No NaN or infinity ever gets in. A call that would overflow fails with `:too_large`.
   claim are_finite(@weights)
   claim @total_energy.is_finite() and @total_energy >= 0.0
@@ -56,10 +56,10 @@ pub data Truncated { kept: Expansion, lost_energy: F64 }
 // Any two numbers this size can be added or multiplied, and are proved not to overflow an energy.
 const safe_size = 1e9
 
-// Every result that could overflow is made here. `inherited` is its error before it was rounded.
-fn checked(highest_band: Band, take weights: List<F64>, inherited: Noise) -> Expansion
+// Every result that could overflow is made here. `noise` is its error before it was rounded.
+fn checked(highest_band: Band, take weights: List<F64>, take noise: List<F64>) -> Expansion
     fails Problem {
-  require weights.size == weight_count(highest_band)
+  require weights.size == weight_count(highest_band), noise.size == weights.size
 
   claim if energy_of(old weights).is_finite() { succeeds } else { fails :too_large }
   claim if are_moderate(old weights) { succeeds }
@@ -69,7 +69,7 @@ fn checked(highest_band: Band, take weights: List<F64>, inherited: Noise) -> Exp
 
   total_energy = energy_of(weights)
   if not total_energy.is_finite() { fail :too_large }
-  noise = inherited.rounded(lean_of(weights), amplitude_of(weights, total_energy))
+  noises.add_rounding(edit noise, highest_band, weights)
   Expansion { highest_band, weights, total_energy, noise }
 }
 
@@ -142,7 +142,7 @@ pub fn Expansion.from_weights(weights: [F64]) -> Expansion fails Problem {
 
   highest_band = layout.highest_band_of(weights.size) else fail :incomplete_band(weights.size)
   for weight in weights { check_finite(weight) }
-  checked(highest_band, copy weights, no_noise)
+  checked(highest_band, copy weights, noises.zero(highest_band))
 }
 
 // The function that has the same value in every direction.
@@ -150,7 +150,7 @@ pub fn Expansion.constant(value: F64) -> Expansion fails Problem {
   claim if value.abs() <= safe_size { succeeds }
 
   check_finite(value)
-  checked(0, [value * (4.0 * pi).sqrt()], no_noise)
+  checked(0, [value * (4.0 * pi).sqrt()], noises.zero(0))
 }
 
 // A lobe around an axis, up to a band. Most lobes go on forever, so this says how much was left
@@ -176,7 +176,7 @@ fn point_along(axis: Direction, limit: Band) -> Expansion fails Problem {
   claim succeeds
     == (is_direction(axis) and energy_of(pattern_values(unit(axis), limit)).is_finite())
 
-  checked(limit, pattern_values(unit(axis), limit), no_noise)
+  checked(limit, pattern_values(unit(axis), limit), noises.zero(limit))
 }
 
 fn pattern_values(direction: Direction, highest_band: Band) -> List<F64> {
@@ -252,7 +252,7 @@ pub fn Expansion.dominant_direction(self, min_share: F64 = 1e-9) -> Direction? {
   claim if @highest_band == 0 or every weight in @band(1) { weight == 0.0 } { result is none }
 
   lean = lean_of(@weights)
-  if @noise.could_explain(lean) { return none }
+  if noises.could_explain(lean_of(@noise), lean) { return none }
   if lean.x.hypot(lean.y).hypot(lean.z) <= min_share * @amplitude() { return none }
 
   // Dividing first keeps a faint lean's squares from vanishing.
@@ -310,7 +310,10 @@ fn Expansion.plus_multiple(self, other: Expansion, factor: F64) -> Expansion fai
     weights[i] += factor * weight
   }
 
-  checked(highest_band, weights, @noise.plus(other.noise.scaled(factor)))
+  var noise = copy @noise
+  noise.grow_to(weight_count(highest_band), 0.0)
+  for i, error in other.noise { noise[i] += factor * error }
+  checked(highest_band, weights, noise)
 }
 
 pub fn Expansion.scaled(self, factor: F64) -> Expansion fails Problem {
@@ -323,7 +326,11 @@ pub fn Expansion.scaled(self, factor: F64) -> Expansion fails Problem {
   claim if @is_safe() and factor.abs() <= safe_size { succeeds }
 
   check_finite(factor)
-  checked(@highest_band, @weights.map(weight => weight * factor), @noise.scaled(factor))
+  checked(
+    @highest_band,
+    @weights.map(weight => weight * factor),
+    @noise.map(error => error * factor),
+  )
 }
 
 // The full product, which is exact apart from rounding.
@@ -336,20 +343,19 @@ pub fn Expansion.times(self, other: Expansion) -> Expansion fails Problem {
       .is_finite()
 
   weights = product.multiply(@highest_band, @weights, other.highest_band, other.weights)
-  error = @noise.whole * other.peak_bound() + other.noise.whole * @peak_bound()
-  noise = Noise.in_any_band(error, weights)
+  noise = noises.of_product(@as_operand(), other.as_operand(), weights)
   checked(@highest_band + other.highest_band, weights, noise)
 }
 
-// No value is further from 0 than this, so it's the most that multiplying can magnify an error.
-fn Expansion.peak_bound(self) -> F64 {
-  var bound = 0.0
-  for band in 0..=@highest_band {
-    amplitude = amplitude_of(@band(band), @band_energy(band))
-    bound += amplitude * (F64(2 * band + 1) / (4.0 * pi)).sqrt()
-  }
+fn Expansion.as_operand(self) -> noises.Operand {
+  claim result.highest_band == @highest_band
 
-  bound
+  noises.Operand {
+    highest_band: @highest_band,
+    weights: @weights,
+    noise: @noise,
+    amplitude: @amplitude(),
+  }
 }
 
 // The product, without its bands above `limit`. It takes as long as `times`, since those bands have
@@ -382,31 +388,36 @@ pub fn Expansion.rotated(self, rotation: Quat<F64>) -> Expansion fails Problem {
 
   claim succeeds
     == (is_rotation(rotation)
-      and energy_of(@turned_weights(Turns.of(unit_rotation(rotation)))).is_finite())
+      and energy_of(turned(@highest_band, @weights, Turns.of(unit_rotation(rotation)))).is_finite())
 
-  normalized = unit_rotation(rotation)
-  weights = @turned_weights(Turns.of(normalized))
-  checked(@highest_band, weights, @noise.rotated(normalized))
+  turns = Turns.of(unit_rotation(rotation))
+  checked(
+    @highest_band,
+    turned(@highest_band, @weights, turns),
+    turned(@highest_band, @noise, turns),
+  )
 }
 
-fn Expansion.turned_weights(self, turns: Turns) -> List<F64> {
-  claim result.size == @weights.size
-  claim every band in 0..=@highest_band {
+fn turned(highest_band: Band, weights: [F64], turns: Turns) -> List<F64> {
+  require weights.size == weight_count(highest_band)
+
+  claim result.size == weights.size
+  claim every band in 0..=highest_band {
     identical(
       result[band_start(band)..weight_count(band)],
-      rotate_band(band, @band(band), turns)[..],
+      rotate_band(band, weights[band_start(band)..weight_count(band)], turns)[..],
     )
   }
 
-  var weights = List<F64>()
-  weights.reserve(@weights.size)
-  for band in 0..@highest_band + 1 {
-    invariant weights.size == band * band
+  var moved = List<F64>()
+  moved.reserve(weights.size)
+  for band in 0..highest_band + 1 {
+    invariant moved.size == band * band
 
-    weights.append(rotate_band(band, @band(band), turns))
+    moved.append(rotate_band(band, weights[band_start(band)..weight_count(band)], turns))
   }
 
-  weights
+  moved
 }
 
 // Turns the function by an angle in radians, counterclockwise as seen from the tip of the axis.
@@ -442,7 +453,7 @@ pub fn Expansion.blurred(self, lobe: Lobe) -> Expansion fails Problem {
   }
 
   if not lobe.is_valid() { fail :bad_lobe }
-  @with_gains(lobe.gains(@highest_band))
+  @with_gains(lobe.gains(@highest_band), are_rough: lobe is :cone(_))
 }
 
 // Replaces each value with the integral of the function times the lobe, aimed that way. With
@@ -466,10 +477,11 @@ pub fn Expansion.filtered(self, gain_of: fn(Band) -> F64) -> Expansion fails Pro
     succeeds
   }
 
-  @with_gains(List.filled_by(@highest_band + 1, band => gain_of(band)))
+  @with_gains(List.filled_by(@highest_band + 1, band => gain_of(band)), are_rough: false)
 }
 
-fn Expansion.with_gains(self, gains: [F64]) -> Expansion fails Problem {
+// A gain is rough if it's only accurate to the rounding of 1, as a cone's is where it changes sign.
+fn Expansion.with_gains(self, gains: [F64], are_rough: Bool) -> Expansion fails Problem {
   require gains.size == @highest_band + 1
 
   claim if succeeds {
@@ -479,19 +491,19 @@ fn Expansion.with_gains(self, gains: [F64]) -> Expansion fails Problem {
   claim never fails :bad_lobe
   claim if @is_safe() and are_within(gains, safe_size) { succeeds }
 
-  var weights = copy @weights, lean_gain = 0.0, largest_gain = 0.0
+  var weights = copy @weights, noise = copy @noise
   for band, gain in gains {
     invariant identical(weights[band * band..], @weights[band * band..])
     invariant if band > 0 { identical(weights[0], @weights[0] * gains[0]) }
     invariant if @is_safe() and are_within(gains, safe_size) { are_moderate(weights) }
 
     check_finite(gain)
-    if band == 1 { lean_gain = gain }
-    largest_gain = max(largest_gain, gain.abs())
     for edit weight in weights[band_start(band)..weight_count(band)] { weight *= gain }
+    for edit error in noise[band_start(band)..weight_count(band)] { error *= gain }
   }
 
-  checked(@highest_band, weights, @noise.filtered(lean_gain, largest_gain))
+  if are_rough { noises.add_rounding(edit noise, @highest_band, @weights) }
+  checked(@highest_band, weights, noise)
 }
 
 // Drops the bands above `limit`, if there are any.
@@ -506,13 +518,12 @@ pub fn Expansion.truncated(self, limit: Band) -> Truncated {
   highest_band = min(@highest_band, limit)
   count = weight_count(highest_band)
   low = @weights[..count]
-  noise = @noise.filtered(if limit == 0 { 0.0 } else { 1.0 }, 1.0)
 
   // At the very top of the range, adding up fewer squares in another order can round to infinity.
   low_energy = energy_of(low)
   total_energy = if low_energy.is_finite() { low_energy } else { @total_energy }
   Truncated {
-    kept: Expansion { highest_band, weights: copy low, total_energy, noise },
+    kept: Expansion { highest_band, weights: copy low, total_energy, noise: copy @noise[..count] },
     lost_energy: @energy_of_part(@weights[count..]),
   }
 }

@@ -1,67 +1,104 @@
 // Estimates how much of a function is rounding error. The weights alone can't say, since what's
 // left when two large functions cancel looks just like a faint one.
 //
+// So each weight has a made-up error beside it, and a list of those is called noise. Each call does
+// to the noise what it does to the weights, and adds far more than it really rounded by. The
+// made-up error then grows, cancels and moves between bands as the real one does.
+//
 // A plain bound on the error won't do. It would grow without end in a loop as harmless as
 // `mean + 0.1 * (sample - mean)`, and the function would soon pass for noise.
 
-import vectors { Vec3, vec3 }
-import extra/space { Quat }
-
-pub data Noise {
-  // Stands for the error in band 1. Each step adds one that's made up, which later steps add, scale
-  // and turn as they do the real one, so the two grow and cancel together.
-  lean: Vec3<F64>,
-
-  // The amplitude of the error in all the bands, which only a product can move into band 1.
-  whole: F64,
-}
-
-pub const no_noise = Noise { lean: vec3(0.0, 0.0, 0.0), whole: 0.0 }
+import math
+import vectors { Vec3 }
+import ./layout { Band, band_start, weight_count }
+import ./product { multiply }
 
 // The share of band 1 that each step is taken to get wrong. It's some 10,000 roundings, which
 // leaves room for real errors that pile up, and for made-up ones that cancel by luck.
 const lean_share = 1e-12
 
-// `whole` is a bound, so it's held between these shares of the function, until one step shrinks the
-// function below it. Since it starts a million times too high, a real error is still under the
-// upper share when that happens.
-const min_whole_share = 1e-10
-const max_whole_share = 1e-5
+// The same for a product and for the other bands, where luck needs more room. A lean only passes
+// for real if three made-up errors cancel, but just one may decide what a product moves into it.
+const other_share = 1e-10
 
-// An error that may be in any band of these weights.
-pub fn Noise.in_any_band(amplitude: F64, weights: [F64]) -> Noise {
-  Noise { lean: made_up(weights) * amplitude, whole: amplitude }
+// See `of_product`. Real errors stay under this until a function has been squared some 35 times.
+const max_doubled_share = 1e-5
+
+pub fn zero(highest_band: Band) -> List<F64> {
+  claim result.size == weight_count(highest_band)
+
+  List.filled(weight_count(highest_band), 0.0)
 }
 
-// Adds the rounding of a result that has this band 1 and this amplitude.
-pub inline fn Noise.rounded(self, lean: Vec3<F64>, amplitude: F64) -> Noise {
-  error = made_up([lean.x, lean.y, lean.z, @lean.x]) * share_of(size_of(lean), lean_share)
-  ceiling = if @whole < amplitude {
-    amplitude * max_whole_share
-  } else {
-    amplitude / max_whole_share + size_of(@lean)
+// Adds the rounding of a step that works on each band by itself.
+pub fn add_rounding(edit noise: [F64], highest_band: Band, weights: [F64]) {
+  require weights.size == weight_count(highest_band), noise.size == weights.size
+
+  seed = seed_of(weights)
+  for band in 0..=highest_band {
+    (start, end) = (band_start(band), weight_count(band))
+    total = math.sum_of(weights[start..end], weight => weight.abs())
+    size = if band == 1 {
+      share_of(total, lean_share)
+    } else {
+      share_of(total, other_share / F64(end - start))
+    }
+
+    add_made_up(edit noise[start..end], weights[start..end], size, seed +% u64(start))
   }
-
-  whole = max(@whole.min_ignoring_nan(ceiling), share_of(amplitude, min_whole_share))
-  Noise { lean: @lean + error, whole }
 }
 
-pub fn Noise.plus(self, other: Noise) -> Noise {
-  Noise { lean: @lean + other.lean, whole: @whole + other.whole }
+// Adds an error of about this size to every weight.
+pub fn add_to_all(edit noise: [F64], weights: [F64], size: F64) {
+  require noise.size == weights.size
+
+  add_made_up(edit noise, weights, size, stirred(seed_of(weights)))
 }
 
-pub fn Noise.scaled(self, factor: F64) -> Noise { @filtered(factor, factor.abs()) }
+// The noise of `product`, which is a times b. It's how far that moves if they're moved by theirs.
+pub fn of_product(a: Operand, b: Operand, product: [F64]) -> List<F64> {
+  require Band.of(a.highest_band + b.highest_band) is not none
+  require product.size == weight_count(a.highest_band + b.highest_band)
 
-pub fn Noise.filtered(self, lean_gain: F64, largest_gain: F64) -> Noise {
-  Noise { lean: @lean * lean_gain, whole: @whole * largest_gain }
+  claim result.size == product.size
+
+  // Squaring doubles an error in a function's scale. A caller who normalizes each square removes
+  // the real one, but not the made-up one. So once both are large, only the larger is passed on.
+  (a_share, b_share) = (a.scale_error(), b.scale_error())
+  is_doubling = min(a_share.abs(), b_share.abs()) > max_doubled_share
+  is_a_larger = a_share.abs() > b_share.abs()
+  moved_a = a.moved(without_share: if is_doubling and not is_a_larger { a_share } else { 0.0 })
+  moved_b = b.moved(without_share: if is_doubling and is_a_larger { b_share } else { 0.0 })
+
+  var noise = multiply(a.highest_band, moved_a, b.highest_band, moved_b)
+  for i, weight in product { noise[i] -= weight }
+  add_to_all(edit noise, product, share_of(a.amplitude * b.amplitude, other_share))
+  noise
 }
 
-pub fn Noise.rotated(self, rotation: Quat<F64>) -> Noise {
-  Noise { ..self, lean: rotation.rotate(@lean) }
+pub data Operand { highest_band: Band, weights: [F64], noise: [F64], amplitude: F64 }
+  where weights.size == weight_count(highest_band), noise.size == weights.size
+
+// How much of the noise is just a multiple of the function itself.
+fn Operand.scale_error(self) -> F64 {
+  if @amplitude == 0.0 { return 0.0 }
+
+  // Dividing first keeps a faint function's squares from vanishing.
+  var total = 0.0
+  for i, weight in @weights { total += weight / @amplitude * @noise[i] }
+  total / @amplitude
+}
+
+fn Operand.moved(self, without_share: F64) -> List<F64> {
+  claim result.size == @weights.size
+
+  List.filled_by(@weights.size, i => @weights[i] + (@noise[i] - without_share * @weights[i]))
 }
 
 // An estimate that has overflowed to a NaN explains anything.
-pub fn Noise.could_explain(self, lean: Vec3<F64>) -> Bool { not (size_of(lean) > size_of(@lean)) }
+pub fn could_explain(noise: Vec3<F64>, lean: Vec3<F64>) -> Bool {
+  not (size_of(lean) > size_of(noise))
+}
 
 // Unlike a length, this has no squares to vanish.
 inline fn size_of(v: Vec3<F64>) -> F64 { v.x.abs() + v.y.abs() + v.z.abs() }
@@ -71,12 +108,21 @@ inline fn share_of(size: F64, share: F64) -> F64 {
   if size == 0.0 { 0.0 } else { share * size.max_ignoring_nan(F64.smallest_normal()) }
 }
 
-// A vector that looks random, but depends only on these numbers.
-inline fn made_up(numbers: [F64]) -> Vec3<F64> {
+// The errors look random, but depend only on the arguments.
+simd fn add_made_up(edit noise: [F64], weights: [F64], size: F64, seed: u64) {
+  require noise.size == weights.size
+
+  for i in 0..noise.size {
+    hash = stirred((seed +% u64(i)) ^ weights[i].bits().rotate_left(23)) +% noise[i].bits()
+    noise[i] += size * from_top_bits(stirred(hash))
+  }
+}
+
+// Two functions that differ anywhere in band 1 get other errors in all of it.
+inline fn seed_of(weights: [F64]) -> u64 {
   var hash: u64 = 1
-  for number in numbers { hash = hash.rotate_left(23) +% number.bits() }
-  hash = stirred(stirred(hash))
-  vec3(from_top_bits(hash), from_top_bits(hash <<% 21), from_top_bits(hash <<% 42))
+  for weight in weights.first_items(4) { hash = stirred(hash +% weight.bits()) }
+  hash
 }
 
 inline fn stirred(hash: u64) -> u64 { (hash ^ (hash >> 32)) *% 0x9e37_79b9_7f4a_7c15 }

@@ -50,6 +50,13 @@ test "dropping the bands that hid some noise doesn't give it a direction" {
   expect product.blurred(:gaussian(1e-6)).dominant_direction() is none
 }
 
+// A hemisphere's gain is 0 in each even band above 0, apart from rounding.
+test "a band that a blur should have removed doesn't give a product a direction" {
+  left = pattern(2, 1).blurred(:cone(pi / 2.0))
+  expect left.energy() > 0.0
+  expect left.times(pattern(1, 1)).dominant_direction(0.0) is none
+}
+
 test "two beams that don't overlap have a product that leans nowhere" {
   [ahead, behind] = [axis, -axis].map(
     toward => Expansion.from_lobe(:gaussian(25.0), toward, 50).kept
