@@ -130,3 +130,25 @@ test "a bad sample or setting is refused" {
   expect fit(good, 1, -1.0) fails :negative_smoothing
   expect fit(good, 1, F64.nan()) fails :not_finite
 }
+
+// Nothing on a great circle says which of its two sides is higher.
+test "a fit doesn't make up a slope across a ring of noisy samples" {
+  ring = noise(12, 1).map(sample => {
+    (x, y) = ((sample.direction.x * 100.0).round(), (sample.direction.y * 100.0).round())
+    Sample { direction: vec3(x, y, -x - y), value: sample.value }
+  })
+
+  pole = vec3(1.0, 1.0, 1.0)
+  for smoothing in [1e-4, 1e-12] {
+    f = fit(ring, 1, smoothing).expansion
+    expect f.value_at(pole).is_near(f.value_at(-pole), 1e-3)
+  }
+
+  expect fit(ring, 1, 2e-16) fails :underdetermined
+}
+
+test "a fit doesn't make up a far side from a patch of samples that disagree" {
+  patch = random_directions(50, 1).map(d => d * 3e-4 + vec3(0.6, 0.0, 0.8))
+  (low, high) = (sampled(Expansion.constant(1.0), patch), sampled(Expansion.constant(5.0), patch))
+  expect fit(low + high, 1) fails :underdetermined
+}
