@@ -2,6 +2,7 @@ import harmonics { Direction, Expansion, Sample, fit }
 import math { pi }
 import random
 import vectors { vec3 }
+import extra/space { Quat }
 import ./helpers { LowBand, are_near, pattern, random_directions, random_expansion }
 
 fn sampled(f: Expansion, directions: [Direction]) -> List<Sample> {
@@ -151,4 +152,51 @@ test "a fit doesn't make up a far side from a patch of samples that disagree" {
   patch = random_directions(50, 1).map(d => d * 3e-4 + vec3(0.6, 0.0, 0.8))
   (low, high) = (sampled(Expansion.constant(1.0), patch), sampled(Expansion.constant(5.0), patch))
   expect fit(low + high, 1) fails :underdetermined
+}
+
+type Spread = patch | ring | two_rings | half
+type Digits = Int where 0 <= it <= 17
+type FitBand = Int where 1 <= it <= 3
+
+fn squeezed(spread: Spread, direction: Direction, width: F64) -> Direction {
+  match spread {
+    :patch => direction * width.sqrt() + vec3(0.6, 0.0, 0.8)
+    :ring => Direction { ..direction, z: direction.z * width }
+    :two_rings =>
+      vec3(direction.x, direction.y, direction.x.hypot(direction.y).copysign(direction.z))
+    :half => Direction { ..direction, z: direction.z.abs() }
+  }
+}
+
+// Turning the samples and reversing their order changes nothing but the rounding.
+test "a fit that's accepted is decided by its samples, and not by rounding" (
+  spread: Spread,
+  narrowness: Digits,
+  slightness: Digits?,
+  highest_band: FitBand,
+  is_measured_twice: Bool,
+  seed: Int,
+) {
+  smoothing = slightness.map(digits => F64(0.1).powi(digits)) else 0.0
+  var samples = noise(40, seed).map(sample => {
+    Sample { ..sample, direction: squeezed(spread, sample.direction, F64(0.1).powi(narrowness)) }
+  })
+
+  if is_measured_twice {
+    samples += samples.map(sample => Sample { ..sample, value: -sample.value })
+  }
+
+  tilt = Quat.from_euler(:zyx, 0.4, 1.1, -2.0)
+  tilted =
+    samples.reversed().map(sample => Sample { ..sample, direction: tilt.rotate(sample.direction) })
+  (found, again) = (
+    fit(samples, highest_band, smoothing),
+    fit(tilted, highest_band, smoothing),
+  ) catch :underdetermined {
+    expect smoothing < 1e-11
+    return
+  }
+
+  size = found.expansion.energy().sqrt() + found.rms_error * (4.0 * pi).sqrt()
+  expect found.expansion.rotated(tilt).minus(again.expansion).energy().sqrt() < 0.01 * size
 }
