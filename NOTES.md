@@ -35,7 +35,8 @@
   A product has none if one operand is nothing but such noise.
 - Two functions are equal if their weights are, though only one of them may have a direction.
 - A fit is refused if some function could be 10^8 times smaller at the samples than it is overall.
-  Smoothing lifts that, unless it's too slight to matter, which is below about 1e-16.
+  It's also refused if bunched samples disagree so much that rounding could make up a thousandth of
+  their size. Smoothing lifts the first from about 1e-16, and the second from about 1e-13.
 - A map needs more than twice as many rows, and columns, as the highest band that's asked for.
 - A point's lost energy is infinite. A lobe's or a map's is only accurate to the rounding of its
   whole energy, and is never negative.

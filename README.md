@@ -98,7 +98,7 @@ The rest of the arithmetic is compared with textbook formulas, numerical integra
 - A product's values are the products of the values, which was tried up to band 310. Its rounding is relative to the whole product, so a band that's 10¹⁶ times weaker than the rest is noise.
 - The energies are right, including those that a lobe and a map lose.
 - A blur strengthens no band beyond rounding, which was tried in every band up to 2200.
-- A fit is the closest to its samples.
+- A fit is the closest to its samples, and one that rounding would decide is refused.
 - The dominant direction is right, and rounding doesn't give a function one. Each weight carries an estimate of its rounding error, so that also holds when large functions cancel, at once or in stages, when the bands that hid the noise are dropped, and when a fit or a run of products magnifies it. Thousands of steps of a running mean or a wave don't lose a real direction, and nor do hundreds of products that track or sharpen a beam.
 
 That estimate isn't a bound, and it has these limits:

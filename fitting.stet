@@ -11,6 +11,9 @@ pub data Fit { expansion: Expansion, rms_error: F64 }
 // amount of it could then be added to the answer, and half of an F64's digits wouldn't show it.
 const min_visibility = 1e-8
 
+// It's also refused if the samples' disagreement could round into this share of their size.
+const max_made_up_share = 1e-3
+
 // The share of its data that a fit is taken to get wrong, before bunched samples magnify that. It's
 // some 1,000 roundings.
 const fit_rounding = 1e-13
@@ -55,6 +58,11 @@ pub fn fit(samples: [Sample], highest_band: Band, smoothing: F64 = 0.0) -> Fit f
 
   // Least squares magnifies the rounding of its answer once, and that of its misfit twice.
   visibility = response / even_response
+  made_up = misfit * (F64.epsilon() / (visibility * visibility))
+  if made_up > max_made_up_share * (misfit + found.amplitude() / (4.0 * pi).sqrt()) {
+    fail :underdetermined
+  }
+
   error = fit_rounding * (found.amplitude() + misfit * (4.0 * pi).sqrt() / visibility) / visibility
   var noise = copy found.noise
   noises.add_to_all(edit noise, found.weights, error)

@@ -104,12 +104,16 @@ test "a patch of an even sky leans nowhere, and a patch of a tilted one leans it
   expect tilted.dominant_direction() is some(lean) and lean.y.is_near(1.0, 1e-12)
 }
 
-test "samples that cancel each other lean nowhere, however bunched they are" {
-  width = each(1.0, 1e-2, 1e-3)
+test "samples that cancel each other lean nowhere, until they're too bunched to fit" {
+  width = each(1.0, 1e-2, 3e-3, 1e-3)
   bunch = noise(50, 1)
     .map(sample => Sample { ..sample, direction: sample.direction * width + vec3(0.6, 0.0, 0.8) })
   negated = bunch.map(sample => Sample { ..sample, value: -sample.value })
-  expect fit(bunch + negated, 1).expansion.dominant_direction(0.0) is none
+  if width > 1e-3 {
+    expect fit(bunch + negated, 1).expansion.dominant_direction(0.0) is none
+  } else {
+    expect fit(bunch + negated, 1) fails :underdetermined
+  }
 }
 
 test "noisy samples of a light still lean toward it" {
