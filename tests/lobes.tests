@@ -158,3 +158,21 @@ test "a lobe that has no shape is refused" {
   expect Expansion.constant(1.0).blurred(lobe) fails :bad_lobe
   expect Expansion.constant(1.0).convolved(lobe) fails :bad_lobe
 }
+
+// The expected values are from exact fractions, the series for a Bessel function, and the hole's
+// area.
+test "a lobe's faint loss isn't hidden by the rest of it" {
+  (lobe, limit, lost) = each(
+    (Lobe.gaussian(1.0), 10, 4.07796674e-22),
+    (Lobe.cardioid(2.5), 60, 9.79827382e-21),
+    (Lobe.cardioid(1e-9), 4, 5.02654819e-19),
+    (Lobe.cosine(1.0), 100, 6.37583341e-7),
+    (Lobe.cosine(4.5), 100, 4.9867778e-18),
+    (Lobe.cone(pi - 1e-8), 4, pi * 1e-16),
+    (Lobe.cone(pi), 4, 0.0),
+    (Lobe.cardioid(3.0), 3, 0.0),
+  )
+
+  expect Expansion.from_lobe(lobe, vec3(1.0, 2.0, 3.0), limit).lost_energy
+    .is_near(lost, 1e-4 * lost)
+}

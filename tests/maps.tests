@@ -55,3 +55,8 @@ test "a damaged map is refused" {
   expect fit_map([1.0, F64.nan()], 2, 0) fails :not_finite
   expect fit_map([1e200, -1e200], 2, 0) fails :too_large
 }
+
+test "a map's faint detail isn't hidden by the rest of it" {
+  stripes = List.filled_by(18 * 36, i => 288.0 + if i % 2 == 0 { 1e-6 } else { -1e-6 })
+  expect (fit_map(stripes, 36, 4).lost_energy / (4.0 * pi * 1e-12)).is_near(1.0, 1e-6)
+}
