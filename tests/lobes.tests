@@ -176,3 +176,21 @@ test "a lobe's faint loss isn't hidden by the rest of it" {
   expect Expansion.from_lobe(lobe, vec3(1.0, 2.0, 3.0), limit).lost_energy
     .is_near(lost, 1e-4 * lost)
 }
+
+type Tenths = Int where 0 <= it <= 200
+
+test "raising a lobe's limit takes just the new bands' energy off its loss" (
+  tenths: Tenths,
+  low: LowBand,
+  extra: LowBand,
+  seed: Int,
+) {
+  n = F64(tenths) / 10.0
+  (limit, axis) = (4 * low, probes(seed)[0])
+  for lobe in [Lobe.cone(pi * (1.0 - (-n).exp())), :cosine(n), :cardioid(n), :gaussian(n)] {
+    lost = Expansion.from_lobe(lobe, axis, limit).lost_energy
+    finer = Expansion.from_lobe(lobe, axis, limit + extra)
+    regained = finer.kept.truncated(limit).lost_energy
+    expect lost.is_near(regained + finer.lost_energy, 1e-3 * lost)
+  }
+}

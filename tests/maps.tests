@@ -60,3 +60,12 @@ test "a map's faint detail isn't hidden by the rest of it" {
   stripes = List.filled_by(18 * 36, i => 288.0 + if i % 2 == 0 { 1e-6 } else { -1e-6 })
   expect (fit_map(stripes, 36, 4).lost_energy / (4.0 * pi * 1e-12)).is_near(1.0, 1e-6)
 }
+
+type Digits = Int where 0 <= it <= 10
+
+test "detail of any faintness is reported" (faintness: Digits, limit: LowBand, seed: Int) {
+  f = random_expansion(8, seed)
+    .filtered(band => if band > limit { F64(0.1).powi(faintness) } else { 1.0 })
+  lost = f.truncated(limit).lost_energy
+  expect fit_map(drawn(f, 17, 20), 20, limit).lost_energy.is_near(lost, 1e-3 * lost)
+}
