@@ -38,6 +38,6 @@
   It's also refused if bunched samples disagree so much that rounding could make up a thousandth of
   their size. Smoothing lifts the first from about 1e-16, and the second from about 1e-13.
 - A map needs more than twice as many rows, and columns, as the highest band that's asked for.
-- A point's lost energy is infinite. A lobe's or a map's is only accurate to the rounding of its
-  whole energy, and is never negative.
+- A point's lost energy is infinite. Another lobe's is right to about four digits, however faint it
+  is. So is a map's, until its detail nears the rounding of its values.
 - A function whose energy would overflow an F64 is refused, which takes weights of about 1e154.

@@ -69,7 +69,7 @@ Only time and memory limit the number of bands. These times are from bench/main.
 - `rotated` and `rotated_about` never mix bands: each band of the result depends only on that band and the rotation.
 - A full product's highest band is the sum of its operands' highest bands.
 - `truncated` and `times_up_to` drop only the bands above the limit, and leave the other weights as they were. They work out the lost energy from exactly the weights that they dropped.
-- No lost energy is negative. None is a NaN either, though for a Gaussian lobe that's only tested.
+- No lost energy is negative, which for a lobe or a map is checked on every call. None is a NaN either, though for a Gaussian lobe that's only tested.
 - `blurred` keeps the integral exactly.
 - `plus`, `minus` and `scaled` do just that to each weight.
 - Adding, subtracting, scaling, rotating and blurring never lower the highest band.
@@ -96,7 +96,7 @@ Only time and memory limit the number of bands. These times are from bench/main.
 The rest of the arithmetic is compared with textbook formulas, numerical integration and values from mpmath and SymPy.
 - A rotation moves each value with its direction, and keeps each band's energy to 1 part in 10¹³, which was tried in every band up to 2200.
 - A product's values are the products of the values, which was tried up to band 310. Its rounding is relative to the whole product, so a band that's 10¹⁶ times weaker than the rest is noise.
-- The energies are right, including those that a lobe and a map lose.
+- The energies are right, including those that a lobe and a map lose, even when that's 10²⁰ times less than what's kept.
 - A blur strengthens no band beyond rounding, which was tried in every band up to 2200.
 - A fit is the closest to its samples, and one that rounding would decide is refused.
 - The dominant direction is right, and rounding doesn't give a function one. Each weight carries an estimate of its rounding error, so that also holds when large functions cancel, at once or in stages, when the bands that hid the noise are dropped, and when a fit or a run of products magnifies it. Thousands of steps of a running mean or a wave don't lose a real direction, and nor do hundreds of products that track or sharpen a beam.

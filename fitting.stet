@@ -95,8 +95,7 @@ fn rms_error(expansion: Expansion, samples: [Sample]) -> F64 fails Problem {
 // than `fit` could. The rows run from +z down to -z, each goes from +x around through +y, and each
 // value is for the middle of its cell. There must be more than 2 * limit rows, and columns too.
 //
-// The lost energy is that of the detail in the map that didn't fit. It's found by subtraction, so
-// it's only accurate to the rounding of the map's whole energy.
+// The lost energy is that of the detail in the map that didn't fit.
 pub fn fit_map(values: [F64], columns: Size, limit: Band) -> Truncated fails Problem {
   claim if succeeds { result.kept.highest_band == limit }
   claim if succeeds { result.lost_energy >= 0.0 and result.lost_energy.is_finite() }
@@ -125,5 +124,6 @@ pub fn fit_map(values: [F64], columns: Size, limit: Band) -> Truncated fails Pro
   var noise = noises.zero(limit)
   noises.add_to_all(edit noise, weights, fit_rounding * amplitude_of(values, energy))
   kept = checked(limit, weights, noise)
-  Truncated { kept, lost_energy: shortfall(kept, energy) }
+  lost_energy = shortfall(kept, energy, () => grid.misfit(values, columns, limit, kept.weights))
+  Truncated { kept, lost_energy }
 }

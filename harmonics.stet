@@ -56,6 +56,9 @@ pub data Truncated { kept: Expansion, lost_energy: F64 }
 // Any two numbers this size can be added or multiplied, and are proved not to overflow an energy.
 const safe_size = 1e9
 
+// Subtracting still gives several digits of a loss that's this share of the whole energy.
+const faint_share = 1e-6
+
 // Every result that could overflow is made here. `noise` is its error before it was rounded.
 fn checked(highest_band: Band, take weights: List<F64>, take noise: List<F64>) -> Expansion
     fails Problem {
@@ -154,8 +157,7 @@ pub fn Expansion.constant(value: F64) -> Expansion fails Problem {
 }
 
 // A lobe around an axis, up to a band. Most lobes go on forever, so this says how much was left
-// out. That's found by subtraction, so it's only accurate to the rounding of the lobe's whole
-// energy. For `:point` it's infinite.
+// out. For `:point` that's infinite.
 pub fn Expansion.from_lobe(lobe: Lobe, axis: Direction, limit: Band) -> Truncated fails Problem {
   claim if succeeds { result.kept.highest_band == limit }
 
@@ -168,7 +170,7 @@ pub fn Expansion.from_lobe(lobe: Lobe, axis: Direction, limit: Band) -> Truncate
   claim succeeds == (point_along(axis, limit) returns point and point.convolved(lobe) succeeds)
 
   kept = point_along(axis, limit).convolved(lobe)
-  Truncated { kept, lost_energy: shortfall(kept, lobe.energy()) }
+  Truncated { kept, lost_energy: shortfall(kept, lobe.energy(), () => lobe.faint_tail(limit)) }
 }
 
 fn point_along(axis: Direction, limit: Band) -> Expansion fails Problem {
@@ -187,11 +189,18 @@ fn pattern_values(direction: Direction, highest_band: Band) -> List<F64> {
   values
 }
 
-// Where nothing was lost, rounding can make the part seem larger than the whole.
-fn shortfall(part: Expansion, whole_energy: F64) -> F64 {
+// The energy that a part lacks. Subtracting is quickest, but rounding would swamp a faint loss, so
+// that's added up instead.
+fn shortfall(part: Expansion, whole_energy: F64, add_up: pure fn() -> F64) -> F64 {
   claim whole_energy.is_nan() or result >= 0.0
+  claim if whole_energy.is_finite() { result.is_finite() }
 
-  max(whole_energy - part.energy(), 0.0)
+  difference = max(whole_energy - part.energy(), 0.0)
+  if not (difference < whole_energy * faint_share) { return difference }
+
+  // A sum of squares is always in this range, but a proof can't follow how it was made.
+  sum = add_up()
+  if 0.0 <= sum <= whole_energy { sum } else { difference }
 }
 
 // The weights of one band, from order -band to order band.

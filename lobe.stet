@@ -47,6 +47,35 @@ internal fn Lobe.energy(self) -> F64 {
   }
 }
 
+// The energy of the bands above `limit`, to about four digits. It's for when that's a small share
+// of the lobe's, and otherwise it may be slow.
+internal fn Lobe.faint_tail(self, limit: Band) -> F64 {
+  // A cone's bands die away too slowly to add up. But above band 0 they're as strong as those of
+  // the hole that it leaves, and the narrower of the two has no faint tail.
+  if self is :cone(angle) {
+    narrow = Lobe.cone(min(angle, pi - angle))
+    return narrow.energy() - narrow.energy_of_bands(0, limit)
+  }
+
+  var total = 0.0, done = limit
+  while Band.of(2 * done + 4) is some(next) {
+    added = @energy_of_bands(done + 1, next)
+    total += added
+    if not (added > 1e-4 * total) { break }
+    done = next
+  }
+
+  total
+}
+
+fn Lobe.energy_of_bands(self, first: Size, last: Band) -> F64 {
+  gains = @gains(last)
+  scale = @integral()
+  var total = 0.0
+  for band in first..=last { total += F64(2 * band + 1) * (scale * gains[band]).powi(2) }
+  total / (4.0 * pi)
+}
+
 // How strong each band is, compared with that band of a point with the same integral. This is the
 // mean of the band's Legendre polynomial over the lobe, so it's from -1 to 1, and 1 for band 0.
 internal fn Lobe.gains(self, highest_band: Band) -> List<F64> {

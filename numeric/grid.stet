@@ -13,15 +13,13 @@ pub fn project(values: [F64], columns: Size, highest_band: Band) -> (List<F64>, 
   claim result.0.size == weight_count(highest_band)
 
   rows = values.size / columns
-  longitudes = List.filled_by(columns, column => (F64(column) + 0.5) * tau / F64(columns))
-  cosines = List.filled_by(highest_band + 1, m => longitudes.map(angle => (F64(m) * angle).cos()))
-  sines = List.filled_by(highest_band + 1, m => longitudes.map(angle => (F64(m) * angle).sin()))
+  (cosines, sines) =
+    (waves(columns, highest_band, x => x.cos()), waves(columns, highest_band, x => x.sin()))
 
   var weights = List.filled(weight_count(highest_band), 0.0), energy = 0.0
   for row in 0..rows {
     ring = values[row * columns..][..columns]
-    angle = (F64(row) + 0.5) * pi / F64(rows)
-    cell_area = row_height(angle, rows) * tau / F64(columns)
+    (angle, cell_area) = place_of(row, rows, columns)
     energy += math.sum_of(ring, value => cell_area * value * value)
 
     cosine_parts = cosines.map(wave => cell_area * math.dot(ring, wave))
@@ -33,6 +31,50 @@ pub fn project(values: [F64], columns: Size, highest_band: Band) -> (List<F64>, 
   }
 
   (weights, energy)
+}
+
+// The energy of the difference between the map and the function that has these weights.
+pub fn misfit(values: [F64], columns: Size, highest_band: Band, weights: [F64]) -> F64 {
+  require columns > 0, values.size % columns == 0, weights.size == weight_count(highest_band)
+
+  rows = values.size / columns
+  (cosines, sines) =
+    (waves(columns, highest_band, x => x.cos()), waves(columns, highest_band, x => x.sin()))
+
+  var energy = 0.0
+  for row in 0..rows {
+    (angle, cell_area) = place_of(row, rows, columns)
+    var cosine_parts = List.filled(highest_band + 1, 0.0)
+    var sine_parts = List.filled(highest_band + 1, 0.0)
+    each_legendre(angle.cos(), angle.sin(), highest_band, (band, order, value) => {
+      cosine_parts[order] += value * weights[index_of(band, order)]
+      if order > 0 { sine_parts[order] += value * weights[index_of(band, -order)] }
+    })
+
+    var left = copy values[row * columns..][..columns]
+    for order in 0..=highest_band {
+      for column in 0..columns {
+        left[column] -= cosine_parts[order] * cosines[order][column]
+          + sine_parts[order] * sines[order][column]
+      }
+    }
+
+    energy += math.sum_of(left, value => cell_area * value * value)
+  }
+
+  energy
+}
+
+// For each order, the cosine or the sine of that multiple of each column's longitude.
+inline fn waves(columns: Size, highest_band: Band, wave: fn(F64) -> F64) -> List<List<F64>> {
+  longitudes = List.filled_by(columns, column => (F64(column) + 0.5) * tau / F64(columns))
+  List.filled_by(highest_band + 1, m => longitudes.map(angle => wave(F64(m) * angle)))
+}
+
+// A row's angle from the z axis, and the area that each of its cells stands for.
+fn place_of(row: Size, rows: Size, columns: Size) -> (F64, F64) {
+  angle = (F64(row) + 0.5) * pi / F64(rows)
+  (angle, row_height(angle, rows) * tau / F64(columns))
 }
 
 // How much of the z axis a row stands for, by Fejer's first rule. It's close to the row's true
