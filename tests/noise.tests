@@ -253,3 +253,18 @@ test "multiplying a running mean by 1 keeps its slight lean" {
 
   expect leans_along(mean.times(Expansion.constant(1.0)), axis, 1e-9)
 }
+
+// The rounding doubles with each square, and is 3e-7 by the last.
+test "an error in a function's scale is followed through a run of squares" {
+  var one = Expansion.constant(1.0).scaled(1.0 / 49.0).scaled(49.0)
+  for _ in 0..30 { one = one.times(one) }
+  noise = one.minus(Expansion.constant(1.0))
+  expect noise.mean() != 0.0
+  expect noise.times(lamp(axis)).dominant_direction(0.0) is none
+
+  // Now both operands have a doubtful scale, and it's the noise's that has to be passed on.
+  light = lamp(axis).times(one)
+  expect leans_along(light, axis, 1e-12)
+  expect noise.times(light).dominant_direction(0.0) is none
+  expect light.times(noise).dominant_direction(0.0) is none
+}
