@@ -2,37 +2,7 @@
 import harmonics { Expansion, Lobe }
 import random
 import vectors { vec3 }
-import extra/space { Quat }
-
-const directions = [vec3(1.0, 2.0, 3.0), vec3(2.0, 0.0, 5.0), vec3(-0.1, 0.05, -1.0)]
-
-fn check(what: Str, error: F64, tolerance: F64) {
-  Console.print("{what}: off by {error}")
-  if not (error.abs() <= tolerance) { panic("that's over the tolerance") }
-}
-
-// A function whose typical value is 1, with about the same weight on every pattern.
-fn noise(highest_band: Int, seed: Int) -> Expansion {
-  var rng = random.new(seed)
-  f = Expansion.from_weights(List.filled_by((highest_band + 1).pow(2), _ => rng.normal()))
-  f.scaled(3.5 / f.energy().sqrt())
-}
-
-// Band 2200 is past where a plain Legendre recurrence underflows.
-fn check_rotation() {
-  f = noise(2200, 1)
-  rotation = Quat.from_euler(:zyx, 0.4, 1.1, -2.0)
-  turned = f.rotated(rotation)
-  var worst = 0.0
-  for band in 0..=f.highest_band {
-    worst = max(worst, (turned.band_energy(band) / f.band_energy(band) - 1.0).abs())
-  }
-
-  check("a rotated band's energy", worst, 1e-13)
-  for at in directions {
-    check("a rotated value", turned.value_at(rotation.rotate(at)) - f.value_at(at), 1e-10)
-  }
-}
+import ./support/checks { check, directions, noise }
 
 fn check_product() {
   (f, g) = (noise(150, 1), noise(160, 2))
@@ -89,7 +59,6 @@ fn check_fit() {
 }
 
 fn main() {
-  check_rotation()
   check_product()
   check_lobe()
   check_blur()
