@@ -53,12 +53,14 @@ Only time and memory limit the number of bands. These times are from bench/main.
 
 | Highest band, L | 2 | 16 | 128 | 1000 | Grows as |
 |-|-:|-:|-:|-:|-|
-| `value_at` | 20 ns | 0.5 µs | 32 µs | 9 ms | L² |
-| `blurred` | 90 ns | 1.4 µs | 16 µs | 1.5 ms | L² |
-| `rotated` | 0.5 µs | 12 µs | 1.5 ms | 0.5 s | L³ |
-| `fit_map` | 1 µs | 70 µs | 22 ms | 25 s | L × cells |
-| `times` | 1.7 µs | 0.3 ms | 0.4 s | | L⁴, and 43 s at 400 |
-| `fit` | 6 µs | 8 ms | | | L⁴ × samples, and 14 s at 64 |
+| `value_at` | 20 ns | 0.4 µs | 21 µs | 2.5 ms | L² |
+| `blurred` | 150 ns | 1.4 µs | 36 µs | 5 ms | L² |
+| `rotated` | 0.6 µs | 18 µs | 2.5 ms | 1.3 s | L³ |
+| `fit_map` | 1 µs | 50 µs | 20 ms | 26 s | L × cells + rows² |
+| `times` | 3 µs | 0.4 ms | 0.9 s | | L⁴, and 100 s at 400 |
+| `fit` | 4 µs | 6 ms | | | L⁴ × samples, and 19 s at 64 |
+
+A function takes 16 bytes for each weight. `fit_map` makes a second pass if it loses under a millionth of the energy, and its rows² only shows in a tall, narrow map: a pass over 20,000 rows takes a second.
 
 ## What's proved
 **For every function and call:**
@@ -82,7 +84,7 @@ Only time and memory limit the number of bands. These times are from bench/main.
 | `value_at` | succeed just when the direction is finite and isn't 0 | |
 | `from_weights` | succeed just for whole bands whose energy is finite, as it is for any weights up to 10²⁰ | Larger weights |
 | `constant`, `plus`, `minus`, `scaled`, `filtered` | succeed if no weight, value, factor or gain is beyond a billion | Larger numbers |
-| `blurred` | refuse a lobe that's out of range, and otherwise succeed if no weight or gain is beyond a billion | That a lobe's gains are from -1 to 1 |
+| `blurred` | refuse a lobe that's out of range, and otherwise succeed if no weight or gain is beyond a billion | Which lobes are in range, and that their gains are from -1 to 1 |
 | `convolved`, `from_lobe` | refuse a bad lobe or axis, and otherwise only what `blurred` or `scaled` would, or patterns whose energy isn't finite | That any good lobe is accepted |
 | `times`, `times_up_to` | refuse only a product whose energy comes out infinite or NaN | That this takes a real overflow |
 | `rotated` | refuse what isn't a rotation, and otherwise only a result whose energy comes out infinite or NaN | The same |
@@ -90,13 +92,14 @@ Only time and memory limit the number of bands. These times are from bench/main.
 | `rotated_about` | refuse a bad axis or angle, and otherwise only what `rotated` would | That any other axis and angle make a rotation |
 | `fit` | refuse a bad sample or smoothing, and too few samples. Any other refusal is `:underdetermined` or `:too_large` | That good samples are accepted, and bunched ones refused |
 
-`filtered` is only proved for the closures that this package passes it, but all that it does after calling yours is proved for any gains.
+For `filtered`, that's only proved for the closures that this package passes it, but the step after calling yours is proved to succeed for any such gains.
 
 ## What's only tested
 The rest of the arithmetic is compared with textbook formulas, numerical integration and values from mpmath and SymPy.
 - A rotation moves each value with its direction, and keeps each band's energy to 1 part in 10¹³, which was tried in every band up to 2200.
 - A product's values are the products of the values, which was tried up to band 310. Its rounding is relative to the whole product, so a band that's 10¹⁶ times weaker than the rest is noise.
 - The energies are right, including those that a lobe and a map lose, even when that's 10²⁰ times less than what's kept.
+- A filter scales each band by its gain, and a blur by its lobe's.
 - A blur strengthens no band beyond rounding, which was tried in every band up to 2200.
 - A fit is the closest to its samples, and one that rounding would decide is refused.
 - The dominant direction is right, and rounding doesn't give a function one. Each weight carries an estimate of its rounding error, so that also holds when large functions cancel, at once or in stages, when the bands that hid the noise are dropped, and when a fit or a run of products magnifies it. Thousands of steps of a running mean or a wave don't lose a real direction, and nor do hundreds of products that track or sharpen a beam.
