@@ -1,19 +1,5 @@
 # Notes
 
-## Open questions
-- **Is rule 6 worth its price?** It's taken to be. Each weight has an estimate of its error beside
-  it, which doubles a function's memory, and makes most calls take about twice as long, and a sum
-  four times or more. The estimate can also outgrow a real lean in a long loop, as README.md shows.
-  A cheaper one, for band 1 alone, can't follow noise through a product.
-- **May rule 6 give way after some 35 squarings in a row?** A constant that's 1 but for rounding,
-  squared 38 times, less 1, and times a lobe, is given a direction. Ruling that out would take the
-  direction from any loop that squares and normalizes a beam about that often, which seems likelier.
-- **Is "the dominant direction" where the function leans, or where it peaks?** It's taken to be
-  where it leans, which is the direction of band 1, as is usual in lighting and in sound. Two equal
-  lights then give the direction halfway between them, and two opposite ones give none.
-- **Does a band of zeros count as a "highest band"?** It's taken to, so that the size of a result
-  never depends on rounding.
-
 ## Rules that must always hold
 1. Rotating my function only turns it. Each band keeps its energy within rounding, and no band
    leaks into another.
@@ -22,11 +8,19 @@
 3. I never lose bands without being told how much energy went with them.
 4. Blurring keeps my function's total, and never strengthens a band beyond rounding.
 5. A fit never makes up what my samples don't determine.
-6. I'm never given a dominant direction that's only rounding noise.
+6. I'm never given a dominant direction that's only rounding noise, within the limits that README.md
+   gives for the estimate of rounding: rare luck, some 35 squarings in a row, and weights that were
+   saved and loaded. In a long loop, that estimate can also hide a real direction.
 7. A NaN or an infinity never gets into my function.
+8. No direction is higher than the highest value that I'm given, or lower than the lowest, beyond
+   the tolerance. That's a billionth of the gap between the two, or the function's rounding if
+   that's more.
+9. Every peak that I'm given is really there, and turning my function only turns its peaks.
+10. A cured function keeps my total, and is nowhere below my floor, beyond the tolerance.
 
 ## Other rules
-- A sum has the higher of its operands' highest bands, even if those cancel.
+- A band of zeros counts toward the highest band. So a sum has the higher of its operands' highest
+  bands, even if those cancel.
 - A limit above a function's or a product's highest band drops nothing, and adds no empty bands.
 - A function counts as balanced unless band 1's amplitude is over a billionth of the whole one's.
   The caller can choose another share.
@@ -41,3 +35,5 @@
 - A point's lost energy is infinite. Another lobe's is right to about four digits, however faint it
   is. So is a map's, until its detail nears the rounding of its values.
 - A function whose energy would overflow an F64 is refused, which takes weights of about 1e154.
+- A cure's tolerance is that of its result, so curing it again changes nothing.
+- A mean that's within rounding of the floor, on either side, is at the floor.
