@@ -27,6 +27,18 @@ pub fn variation(p: Polynomial) -> F64 {
   total
 }
 
+// The sum of each polynomial times its factor.
+pub inline fn combination(factors: [F64], polynomials: [Polynomial]) -> Polynomial {
+  require factors.size == polynomials.size
+
+  var total = zero
+  for i, factor in factors {
+    for power in 0..term_count { total[power] += factor * polynomials[i][power] }
+  }
+
+  total
+}
+
 // The places where the polynomial stops rising and starts to fall. An end counts if the slope up to
 // it is at most `slack`, since rounding may have moved a top to just beyond it.
 pub fn tops(p: Polynomial, slack: F64) -> List<F64> {

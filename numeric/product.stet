@@ -62,7 +62,7 @@ fn Series.mirror(edit self) {
 
 // Calls `visit` with each band, m and k, and with how much of the term (m, k) there is in that
 // band's patterns of order m.
-inline fn each_link(highest_band: Band, visit: fn(Band, Band, Band, F64)) {
+pub inline fn each_link(highest_band: Band, visit: fn(Band, Band, Band, F64)) {
   for band in 0..=highest_band {
     matrix = QuarterTurn(band)
     norm = (F64(2 * band + 1) / (4.0 * pi)).sqrt()
