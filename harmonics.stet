@@ -7,13 +7,15 @@ pub module
 
 must not panic
 
-part fitting
+part fitting, extremes
 
 import math { pi }
 import vectors { Vec3 }
 import extra/space { Quat }
 import ./lobe as lobes
-import ./numeric/energy { amplitude_of, are_finite, are_moderate, are_within, energy_of }
+import ./numeric/energy {
+  amplitude_of, are_finite, are_moderate, are_within, energy_of, typical_value,
+}
 import ./numeric/grid
 import ./numeric/layout { band_start, weight_count }
 import ./numeric/least_squares { LeastSquares }
@@ -21,6 +23,8 @@ import ./numeric/noise as noises
 import ./numeric/patterns { each_pattern }
 import ./numeric/product
 import ./numeric/rotation { Turns, rotate_band }
+import ./numeric/search
+import ./numeric/terrain { Terrain }
 import ./problem
 
 pub type Band = layout.Band

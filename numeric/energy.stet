@@ -39,6 +39,11 @@ pub inline fn amplitude_of(weights: [F64], energy: F64) -> F64 {
   if energy > 1e-280 { energy.sqrt() } else { faint_amplitude(weights) }
 }
 
+// The root mean square, over the sphere, of the function that has these weights.
+pub fn typical_value(weights: [F64]) -> F64 {
+  amplitude_of(weights, energy_of(weights)) / (4.0 * math.pi).sqrt()
+}
+
 fn faint_amplitude(weights: [F64]) -> F64 {
   boost = 1e200
   math.sum_of(weights, weight => (weight * boost).powi(2)).sqrt() / boost

@@ -100,6 +100,19 @@ pub fn could_explain(noise: Vec3<F64>, lean: Vec3<F64>) -> Bool {
   not (size_of(lean) > size_of(noise))
 }
 
+// Whether every band but the constant one could be noise.
+pub fn could_explain_variation(noise: [F64], highest_band: Band, weights: [F64]) -> Bool {
+  require weights.size == weight_count(highest_band), noise.size == weights.size
+
+  for band in 1..=highest_band {
+    (start, end) = (band_start(band), weight_count(band))
+    size = math.sum_of(weights[start..end], weight => weight.abs())
+    if size > math.sum_of(noise[start..end], error => error.abs()) { return false }
+  }
+
+  true
+}
+
 // Unlike a length, this has no squares to vanish.
 inline fn size_of(v: Vec3<F64>) -> F64 { v.x.abs() + v.y.abs() + v.z.abs() }
 

@@ -27,6 +27,9 @@ pub fn variation(p: Polynomial) -> F64 {
   total
 }
 
+// The most that a value could be, whatever its sign.
+pub fn size(p: Polynomial) -> F64 { p[0].abs() + variation(p) }
+
 // The sum of each polynomial times its factor.
 pub inline fn combination(factors: [F64], polynomials: [Polynomial]) -> Polynomial {
   require factors.size == polynomials.size

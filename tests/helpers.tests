@@ -1,4 +1,5 @@
-import harmonics { Direction, Expansion }
+import harmonics { Direction, Expansion, Sample }
+import math { pi }
 import random
 import vectors { vec3 }
 
@@ -34,4 +35,37 @@ pub fn probes(seed: Int) -> List<Direction> {
 
 pub fn are_near(a: [F64], b: [F64], tolerance: F64) -> Bool {
   a.size == b.size and every i in 0..a.size { a[i].is_near(b[i], tolerance) }
+}
+
+// The function whose value is the dot product of a unit direction with `v`.
+pub fn slope(v: Direction) -> Expansion {
+  Expansion.from_weights([0.0, v.y, v.z, v.x]).scaled((4.0 * pi / 3.0).sqrt())
+}
+
+pub fn raised(f: Expansion, amount: F64) -> Expansion { f.plus(Expansion.constant(amount)) }
+
+pub fn point(toward: Direction, limit: Int) -> Expansion {
+  Expansion.from_lobe(:point, toward, limit).kept
+}
+
+pub fn two_talkers() -> Expansion {
+  point(vec3(1.0, 0.0, 0.0), 4).plus(point(vec3(0.0, 1.0, 0.0), 4).scaled(0.8))
+}
+
+// A fit to 200 samples on a spiral, which are all 15.
+pub fn fitted_constant() -> Expansion {
+  samples = List.filled_by(200, i => {
+    (z, angle) = (F64(2 * i - 199) / 200.0, F64(i) * pi * (3.0 - F64(5).sqrt()))
+    radius = (1.0 - z * z).sqrt()
+    Sample { direction: vec3(radius * angle.cos(), radius * angle.sin(), z), value: 15.0 }
+  })
+
+  harmonics.fit(samples, 6).expansion
+}
+
+// Whether there's a direction, which has a length of 1 and is along `expected`.
+pub fn is_along(found: Direction?, expected: Direction, tolerance: F64) -> Bool {
+  found is some(direction)
+    and direction.length().is_near(1.0, 1e-15)
+    and (direction - expected / expected.length()).length() <= tolerance
 }

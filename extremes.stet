@@ -1,0 +1,36 @@
+// Finds where a function is high or low.
+
+part of harmonics
+
+// `direction` has a length of 1. There's none if the function is constant but for rounding.
+pub data Extreme { value: F64, direction: Direction? }
+
+// However exact the weights are, values that differ by this share of their size are taken to be the
+// same. It's some 50 roundings.
+const value_rounding = 1e-14
+
+// The highest value, and a direction that has it. No other is higher by more than a billionth of
+// the gap between the highest and the lowest, or by more than rounding.
+pub fn Expansion.highest(self) -> Extreme { @extreme_of(@terrain()) }
+
+// The lowest value, and a direction that has it, as for `highest`.
+pub fn Expansion.lowest(self) -> Extreme {
+  @extreme_of(@terrain().map(terrain => terrain.upside_down()))
+}
+
+fn Expansion.terrain(self) -> Terrain? { Terrain.of(@highest_band, @weights) }
+
+// Even what looks like noise is searched, so the value never depends on the estimate of rounding.
+fn Expansion.extreme_of(self, sought: Terrain?) -> Extreme {
+  terrain = sought else return Extreme { value: @mean(), direction: none }
+  top = search.highest(terrain)
+  Extreme {
+    value: @mean() + terrain.scale * top.height,
+    direction: if @is_constant_but_for_rounding() { none } else { top.direction },
+  }
+}
+
+fn Expansion.is_constant_but_for_rounding(self) -> Bool {
+  noises.could_explain_variation(@noise, @highest_band, @weights)
+    or typical_value(@weights[1..]) < value_rounding * @mean().abs()
+}

@@ -1,0 +1,38 @@
+// A function without its mean, and scaled so that its largest weight is 1. A search then works the
+// same way however large or faint the function is, and however much of it is constant.
+
+import ./energy { typical_value }
+import ./layout { Band, band_start, weight_count }
+
+// A height of 1 stands for `scale` above the function's mean, or below it if `scale` is negative.
+pub data Terrain { highest_band: Band, weights: List<F64>, scale: F64 }
+  where weights.size == weight_count(highest_band)
+
+// There's none for a constant.
+pub fn Terrain.of(highest_band: Band, weights: [F64]) -> Terrain? {
+  require weights.size == weight_count(highest_band)
+
+  var scale = 0.0
+  for weight in weights[1..] { scale = max(scale, weight.abs()) }
+  if scale == 0.0 { return none }
+
+  var scaled = weights.map(weight => weight / scale)
+  scaled[0] = 0.0
+
+  // Bands that are too faint to change any height would only slow a search down.
+  var last = highest_band
+  while last > 1
+      and scaled[band_start(last)..weight_count(last)].all(weight => weight.abs() < 1e-20) {
+    last -= 1
+  }
+
+  scaled.truncate(weight_count(last))
+  Terrain { highest_band: last, weights: scaled, scale }
+}
+
+pub fn Terrain.upside_down(self) -> Terrain {
+  Terrain { highest_band: @highest_band, weights: @weights.map(weight => -weight), scale: -@scale }
+}
+
+// It's at most half of the gap between the highest and the lowest.
+pub fn Terrain.typical_height(self) -> F64 { typical_value(@weights) }
