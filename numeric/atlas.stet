@@ -14,8 +14,9 @@ import ./product { each_link }
 import ./rotation { Turns, rotate_band }
 
 // The most that the finest wave's phase changes from a square's middle to its edge, in radians. The
-// series is then right to about 1e-13, even a quarter of the way beyond the edge.
+// series is then right to about 1e-13, even where s and t are beyond 1 by `margin`.
 const max_phase = 0.75
+pub const margin = 0.25
 
 // `theta` is the angle of its middle from the z axis, and `phi` is the angle around that axis.
 pub data Square { is_turned: Bool, theta: F64, phi: F64, half_width: F64 }

@@ -14,6 +14,13 @@ pub fn line_at(patch: Patch, t: F64) -> Polynomial {
   combination(powers, patch)
 }
 
+// What's left when s is fixed.
+pub fn line_across(patch: Patch, s: F64) -> Polynomial {
+  var line = polynomial.zero
+  for j in 0..term_count { line[j] = polynomial.value_at(patch[j], s) }
+  line
+}
+
 pub fn transposed(patch: Patch) -> Patch {
   var swapped = zero
   for j in 0..term_count {
@@ -49,6 +56,10 @@ const halving_t = [transposed(halving_s[0]), transposed(halving_s[1])]
 pub fn half_in_s(patch: Patch, half: Half) -> Patch { matrix_product(patch, halving_s[Int(half)]) }
 pub fn half_in_t(patch: Patch, half: Half) -> Patch { matrix_product(halving_t[Int(half)], patch) }
 
+pub fn half_of_line(line: Polynomial, half: Half) -> Polynomial {
+  combination(line, halving_s[Int(half)])
+}
+
 simd fn matrix_product(a: Patch, b: Patch) -> Patch {
   var product = zero
   for j in 0..term_count { product[j] = combination(a[j], b) }
@@ -76,6 +87,17 @@ pub fn ceiling(patch: Patch, sizes: Sizes) -> F64 {
   patch[0][0] + variation(patch[0]) + variation(sizes.in_t)
 }
 
+// Whether every line across the patch has much the same shape.
+pub fn is_even_along_s(patch: Patch) -> Bool {
+  var changing = 0.0, fixed = 0.0
+  for row in patch[1..] {
+    changing += variation(row)
+    fixed += row[0].abs()
+  }
+
+  changing <= fixed / 4.0
+}
+
 // Whether the patch slopes or curves upward, all over, by more than `slack`.
 pub fn has_no_top(patch: Patch, sizes: Sizes, slack: F64) -> Bool {
   steadiness(patch[0][1], sizes.in_s, 1) > slack
@@ -86,7 +108,7 @@ pub fn has_no_top(patch: Patch, sizes: Sizes, slack: F64) -> Bool {
 // The least size that a derivative has, over the factorial of its order, while its variable is
 // within `reach` of 0. `middle` is the term that decides it at 0. It's negative if the derivative
 // could change sign.
-fn steadiness(middle: F64, sizes: Polynomial, order: Size, reach: F64 = 1.0) -> F64 {
+pub fn steadiness(middle: F64, sizes: Polynomial, order: Size, reach: F64 = 1.0) -> F64 {
   var least = 2.0 * middle.abs(), factor = 1.0
   for power in order..term_count {
     least -= factor * sizes[power]

@@ -42,6 +42,17 @@ pub inline fn combination(factors: [F64], polynomials: [Polynomial]) -> Polynomi
   total
 }
 
+// The first terms of the power series of p / q.
+pub fn quotient(p: Polynomial, q: Polynomial) -> Polynomial {
+  var ratio = p
+  for power in 0..term_count {
+    ratio[power] /= q[0]
+    for higher in power + 1..term_count { ratio[higher] -= ratio[power] * q[higher - power] }
+  }
+
+  ratio
+}
+
 // The places where the polynomial stops rising and starts to fall. An end counts if the slope up to
 // it is at most `slack`, since rounding may have moved a top to just beyond it.
 pub fn tops(p: Polynomial, slack: F64) -> List<F64> {
@@ -58,6 +69,10 @@ pub fn tops(p: Polynomial, slack: F64) -> List<F64> {
   }
 
   places
+}
+
+pub fn highest_place(p: Polynomial) -> F64 {
+  tops(p, F64.infinity()).max_by(x => value_at(p, x)) else 0.0
 }
 
 type Crossing { x: F64, is_falling: Bool }

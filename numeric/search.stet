@@ -5,7 +5,8 @@
 import vectors { Vec3 }
 import ./atlas { Square }
 import ./patch { Half, Patch, Sizes }
-import ./polynomial { Polynomial, variation }
+import ./polynomial { Polynomial, term_count, variation }
+import ./strip { Strip }
 import ./terrain { Terrain }
 
 // A search tells heights apart to this share of a typical one. A cure needs about a hundredth of
@@ -21,10 +22,11 @@ pub fn highest(terrain: Terrain) -> Top {
   // Any direction that isn't below the mean will beat this.
   var best = Top { direction: Vec3 { x: 0.0, y: 0.0, z: 1.0 }, height: 0.0 }
   precision = precision_share * terrain.typical_height()
-  each_cell(terrain, (square, cell, sizes) => {
-    if patch.ceiling(cell.series, sizes) < best.height { return :done }
+  each_cell(terrain, (square, cell, edit parts) => {
+    sizes = Sizes.of(cell.series)
+    if patch.ceiling(cell.series, sizes) < best.height { return }
     if cell.series[0][0] > best.height { best = cell.top_at(square, 0.0, 0.0) }
-    cell.examine(square, sizes, precision, top => {
+    cell.examine(square, sizes, precision, edit parts, top => {
       if top.height > best.height { best = top }
     })
   })
@@ -32,15 +34,12 @@ pub fn highest(terrain: Terrain) -> Top {
   best
 }
 
-type Verdict = done | look_closer
-
-inline fn each_cell(terrain: Terrain, visit: fn(Square, Cell, Sizes) -> Verdict) {
+// Visits each square as a cell, and then any parts that `visit` adds to the list.
+inline fn each_cell(terrain: Terrain, visit: fn(Square, Cell, edit List<Cell>)) {
   var cells = List<Cell>()
   atlas.each_square(terrain.highest_band, terrain.weights, (square, series) => {
     cells.push(Cell { series })
-    while cells.pop() is some(cell) {
-      if visit(square, cell, Sizes.of(cell.series)) is :look_closer { cell.divide(edit cells) }
-    }
+    while cells.pop() is some(cell) { visit(square, cell, edit cells) }
   })
 }
 
@@ -49,37 +48,87 @@ type Cell {
   series: Patch,
   s_middle: F64 = 0.0,
   s_scale: F64 = 1.0,
-  t_middle: F64 = 0.0,
+  t_middle: Polynomial = polynomial.zero,  // Only a strip's depends on s.
   t_scale: F64 = 1.0,
+  is_strip: Bool = false,
+  is_swapped: Bool = false,  // Whether its s is the square's t.
 }
 
 fn Cell.top_at(self, square: Square, s: F64, t: F64) -> Top {
+  (along, across) = (@s_middle + s * @s_scale, polynomial.value_at(@t_middle, s) + t * @t_scale)
   Top {
-    direction: square.direction_at(@s_middle + s * @s_scale, @t_middle + t * @t_scale),
+    direction: if @is_swapped {
+      square.direction_at(across, along)
+    } else {
+      square.direction_at(along, across)
+    },
     height: polynomial.value_at(patch.line_at(@series, t), s),
   }
 }
 
-// Once a cell is level in t, its tops are those of any line along s.
+// Either finds the cell's tops, or adds the parts of it that need a closer look.
 inline fn Cell.examine(
   self,
   square: Square,
   sizes: Sizes,
   precision: F64,
+  edit parts: List<Cell>,
   found: fn(Top),
-) -> Verdict {
+) {
   slack = slack_share * precision
-  if patch.has_no_top(@series, sizes, slack) { return :done }
-  if variation(sizes.in_t) > precision { return :look_closer }
+  if patch.has_no_top(@series, sizes, slack) { return }
 
-  for s in polynomial.tops(@series[0], precision) { found(@top_at(square, s, 0.0)) }
-  :done
+  // Once a cell is level in t, every line along s has much the same slope, and so the same tops.
+  if variation(sizes.in_t) <= precision {
+    for s in polynomial.tops(@series[0], F64(term_count) * precision) {
+      found(@top_at(square, s, polynomial.highest_place(patch.line_across(@series, s))))
+    }
+  } else if not @is_strip and variation(sizes.in_s) > variation(sizes.in_t) {
+    @swapped().narrow(sizes.in_s, slack, edit parts)
+  } else {
+    @narrow(sizes.in_t, slack, edit parts)
+  }
 }
 
-fn Cell.divide(self, edit cells: List<Cell>) {
+fn Cell.swapped(self) -> Cell {
+  var t_middle = polynomial.zero
+  t_middle[0] = @s_middle
+  Cell {
+    series: patch.transposed(@series),
+    s_middle: @t_middle[0],
+    s_scale: @t_scale,
+    t_middle,
+    t_scale: @s_scale,
+    is_swapped: not @is_swapped,
+  }
+}
+
+fn Cell.narrow(self, sizes_in_t: Polynomial, slack: F64, edit parts: List<Cell>) {
+  // A strip can reach beyond its cell, so that has to be small enough for the series to hold there.
+  if @t_scale * (strip.reach - 1.0) <= atlas.margin
+      and Strip.of(@series, sizes_in_t, slack) is some(narrow) {
+    if not narrow.is_outside() { parts.push(@within(narrow)) }
+    return
+  }
+
+  is_even_along_s = @is_strip and patch.is_even_along_s(@series)
   for t_half in Half.all {
-    strip = @half_in_t(t_half)
-    for s_half in Half.all { cells.push(strip.half_in_s(s_half)) }
+    half = @half_in_t(t_half)
+    if is_even_along_s {
+      parts.push(half)
+    } else {
+      for s_half in Half.all { parts.push(half.half_in_s(s_half)) }
+    }
+  }
+}
+
+fn Cell.within(self, narrow: Strip) -> Cell {
+  Cell {
+    ..self,
+    series: narrow.series,
+    t_middle: polynomial.combination([1.0, @t_scale], [@t_middle, narrow.middle]),
+    t_scale: @t_scale * narrow.half_width,
+    is_strip: true,
   }
 }
 
@@ -89,14 +138,12 @@ fn Cell.half_in_s(self, half: Half) -> Cell {
     series: patch.half_in_s(@series, half),
     s_middle: @s_middle + half.side * @s_scale / 2.0,
     s_scale: @s_scale / 2.0,
+    t_middle: patch.half_of_line(@t_middle, half),
   }
 }
 
 fn Cell.half_in_t(self, half: Half) -> Cell {
-  Cell {
-    ..self,
-    series: patch.half_in_t(@series, half),
-    t_middle: @t_middle + half.side * @t_scale / 2.0,
-    t_scale: @t_scale / 2.0,
-  }
+  var t_middle = @t_middle
+  t_middle[0] += half.side * @t_scale / 2.0
+  Cell { ..self, series: patch.half_in_t(@series, half), t_middle, t_scale: @t_scale / 2.0 }
 }

@@ -69,3 +69,15 @@ pub fn is_along(found: Direction?, expected: Direction, tolerance: F64) -> Bool 
     and direction.length().is_near(1.0, 1e-15)
     and (direction - expected / expected.length()).length() <= tolerance
 }
+
+pub fn power(f: Expansion, exponent: Int) -> Expansion {
+  var product = f
+  for _ in 1..exponent { product = product.times(f) }
+  product
+}
+
+// A level ridge of height 0, where a unit direction's part along `axis` is `level`. It falls away
+// as that power of the distance, which has to be even.
+pub fn ridge(axis: Direction, level: F64, exponent: Int) -> Expansion {
+  power(raised(slope(axis / axis.length()), -level), exponent).scaled(-1.0)
+}

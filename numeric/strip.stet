@@ -1,0 +1,75 @@
+// Narrows a patch to a thin, curved strip that has all the places where it's level in t.
+//
+// Halving alone would take millions of cells to follow a level ridge, such as the ring around a
+// lobe. But a strip bends with the ridge, and each is far thinner than the last, as in Newton's
+// method.
+
+import ./patch { Patch }
+import ./polynomial { Polynomial, combination, size, term_count, variation }
+
+// A ridge that crosses a corner leaves the patch, so it's followed until t is this far from 0.
+pub const reach = 3.0
+
+// The strip's own t stands for `middle(s) + half_width * t`.
+pub data Strip { series: Patch, middle: Polynomial, half_width: F64 }
+
+// There's none if it wouldn't be much narrower than the patch. `slack` is how wrong a slope may be.
+pub fn Strip.of(series: Patch, sizes_in_t: Polynomial, slack: F64) -> Strip? {
+  // The second derivative keeps its sign across most ridges, and the fourth across a flat one.
+  for order in 2..term_count {
+    steady = patch.steadiness(series[order][0], sizes_in_t, order, reach)
+    if steady > 0.0 { return of_order(series, order, steady, slack) }
+  }
+
+  none
+}
+
+type Order = Int where 2 <= it < term_count
+
+fn of_order(series: Patch, order: Order, steady: F64, slack: F64) -> Strip? {
+  // This is about where the derivative before the steady one is 0. It needn't be exact.
+  var middle = polynomial.quotient(series[order - 1], series[order])
+  for edit term in middle { term /= -F64(order) }
+  if not (size(middle) <= reach) { return none }
+
+  // Further out than this, the steady term's slope outweighs those of all the terms below it.
+  var shifted = shifted_by(series, middle), half_width = 0.0
+  for power in 1..order {
+    slope = F64(power) * size(shifted[power]) + if power == 1 { slack } else { 0.0 }
+    ratio = F64(order - 1) * slope / (F64(order) * steady)
+    half_width = max(half_width, ratio.pow(1.0 / F64(order - power)))
+  }
+
+  // Higher powers of s were cut off, which does no harm if the last ones have died away.
+  last_terms = shifted.sum(row => row[term_count - 2].abs() + row[term_count - 1].abs())
+  if not (half_width <= 0.5 and last_terms <= slack) { return none }
+
+  var factor = 1.0
+  for edit row in shifted {
+    for edit term in row { term *= factor }
+    factor *= half_width
+  }
+
+  Strip { series: shifted, middle, half_width }
+}
+
+// Whether it misses the patch that it came from.
+pub fn Strip.is_outside(self) -> Bool { @middle[0].abs() - variation(@middle) - @half_width > 1.0 }
+
+// Puts t + offset(s) in place of t, by Horner's rule.
+simd fn shifted_by(series: Patch, offset: Polynomial) -> Patch {
+  var multiples = patch.zero  // Row i is the offset times s^i.
+  for i in 0..term_count {
+    for power in i..term_count { multiples[i][power] = offset[power - i] }
+  }
+
+  var shifted = series
+  for done in 0..term_count - 1 {
+    for j in reverse done..term_count - 1 {
+      carried = combination(shifted[j + 1], multiples)
+      for i in 0..term_count { shifted[j][i] += carried[i] }
+    }
+  }
+
+  shifted
+}
