@@ -73,10 +73,11 @@ pub data Sizes { in_s: Polynomial, in_t: Polynomial }
 pub simd fn Sizes.of(patch: Patch) -> Sizes {
   var in_s = polynomial.zero, in_t = polynomial.zero
   for j in 0..term_count {
-    for i in 0..term_count {
-      in_s[i] += patch[j][i].abs()
-      in_t[j] += patch[j][i].abs()
-    }
+    for i in 0..term_count { in_s[i] += patch[j][i].abs() }
+  }
+
+  for i in 0..term_count {
+    for j in 0..term_count { in_t[j] += patch[j][i].abs() }
   }
 
   Sizes { in_s, in_t }

@@ -56,12 +56,16 @@ pub fn quotient(p: Polynomial, q: Polynomial) -> Polynomial {
 // The places where the polynomial stops rising and starts to fall. An end counts if the slope up to
 // it is at most `slack`, since rounding may have moved a top to just beyond it.
 pub fn tops(p: Polynomial, slack: F64) -> List<F64> {
-  var derivatives = [derivative(p); term_count - 1]
-  for i in 1..term_count - 1 { derivatives[i] = derivative(derivatives[i - 1]) }
+  // These go on until one keeps its sign.
+  var derivatives = [derivative(p); term_count], count = 0
+  while count < term_count - 1 and variation(derivatives[count]) >= derivatives[count][0].abs() {
+    derivatives[count + 1] = derivative(derivatives[count])
+    count += 1
+  }
 
-  // Each derivative can only cross 0 once between two crossings of the next.
+  // Each can only cross 0 once between two crossings of the next.
   var crossings = List<Crossing>()
-  for i in reverse 0..term_count - 1 { crossings = crossings_between(derivatives[i], crossings) }
+  for i in reverse 0..count { crossings = crossings_between(derivatives[i], crossings) }
 
   var places = crossings.filter(crossing => crossing.is_falling).map(crossing => crossing.x)
   for end in [-1.0, 1.0] {

@@ -15,10 +15,16 @@ pub data Strip { series: Patch, middle: Polynomial, half_width: F64 }
 
 // There's none if it wouldn't be much narrower than the patch. `slack` is how wrong a slope may be.
 pub fn Strip.of(series: Patch, sizes_in_t: Polynomial, slack: F64) -> Strip? {
+  // In a thin patch, most powers of t are too small to be worth shifting.
+  var degree: Order = term_count - 1
+  while degree > 2 and sizes_in_t[degree] * (reach + 1.0).powi(degree) < 1e-4 * slack {
+    degree -= 1
+  }
+
   // The second derivative keeps its sign across most ridges, and the fourth across a flat one.
-  for order in 2..term_count {
+  for order in 2..=degree {
     steady = patch.steadiness(series[order][0], sizes_in_t, order, reach)
-    if steady > 0.0 { return of_order(series, order, steady, slack) }
+    if steady > 0.0 { return of_order(series, degree, order, steady, slack) }
   }
 
   none
@@ -26,14 +32,14 @@ pub fn Strip.of(series: Patch, sizes_in_t: Polynomial, slack: F64) -> Strip? {
 
 type Order = Int where 2 <= it < term_count
 
-fn of_order(series: Patch, order: Order, steady: F64, slack: F64) -> Strip? {
+fn of_order(series: Patch, degree: Order, order: Order, steady: F64, slack: F64) -> Strip? {
   // This is about where the derivative before the steady one is 0. It needn't be exact.
   var middle = polynomial.quotient(series[order - 1], series[order])
   for edit term in middle { term /= -F64(order) }
   if not (size(middle) <= reach) { return none }
 
   // Further out than this, the steady term's slope outweighs those of all the terms below it.
-  var shifted = shifted_by(series, middle), half_width = 0.0
+  var shifted = shifted_by(series, middle, degree), half_width = 0.0
   for power in 1..order {
     slope = F64(power) * size(shifted[power]) + if power == 1 { slack } else { 0.0 }
     ratio = F64(order - 1) * slope / (F64(order) * steady)
@@ -56,16 +62,16 @@ fn of_order(series: Patch, order: Order, steady: F64, slack: F64) -> Strip? {
 // Whether it misses the patch that it came from.
 pub fn Strip.is_outside(self) -> Bool { @middle[0].abs() - variation(@middle) - @half_width > 1.0 }
 
-// Puts t + offset(s) in place of t, by Horner's rule.
-simd fn shifted_by(series: Patch, offset: Polynomial) -> Patch {
+// Puts t + offset(s) in place of t, by Horner's rule, in the terms up to t^degree.
+simd fn shifted_by(series: Patch, offset: Polynomial, degree: Order) -> Patch {
   var multiples = patch.zero  // Row i is the offset times s^i.
   for i in 0..term_count {
     for power in i..term_count { multiples[i][power] = offset[power - i] }
   }
 
   var shifted = series
-  for done in 0..term_count - 1 {
-    for j in reverse done..term_count - 1 {
+  for done in 0..degree {
+    for j in reverse done..degree {
       carried = combination(shifted[j + 1], multiples)
       for i in 0..term_count { shifted[j][i] += carried[i] }
     }
