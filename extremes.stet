@@ -5,6 +5,8 @@ part of harmonics
 // `direction` has a length of 1. There's none if the function is constant but for rounding.
 pub data Extreme { value: F64, direction: Direction? }
 
+pub data Peak { value: F64, direction: Direction }
+
 // However exact the weights are, values that differ by this share of their size are taken to be the
 // same. It's some 50 roundings.
 const value_rounding = 1e-14
@@ -16,6 +18,22 @@ pub fn Expansion.highest(self) -> Extreme { @extreme_of(@terrain()) }
 // The lowest value, and a direction that has it, as for `highest`.
 pub fn Expansion.lowest(self) -> Extreme {
   @extreme_of(@terrain().map(terrain => terrain.upside_down()))
+}
+
+// The directions where the function is higher than all around, highest first. A level ridge isn't a
+// peak, and nor is a bump that could be rounding. README.md says how slight a peak can be.
+pub fn Expansion.peaks(self, at_least: F64? = none) -> List<Peak> fails Problem {
+  if at_least is some(least) { check_finite(least) }
+  terrain = @terrain() else return []
+  if @is_constant_but_for_rounding() { return [] }
+
+  // An error in the mean moves no peak.
+  doubt = max(typical_value(@noise[1..]), value_rounding * @mean().abs())
+  found = summits.of(terrain, doubt / terrain.scale).map(top => {
+    Peak { value: @mean() + terrain.scale * top.height, direction: top.direction }
+  })
+
+  if at_least is some(least) { found.filter(peak => peak.value >= least) } else { found }
 }
 
 fn Expansion.terrain(self) -> Terrain? { Terrain.of(@highest_band, @weights) }

@@ -21,6 +21,7 @@ import ./numeric/layout { band_start, weight_count }
 import ./numeric/least_squares { LeastSquares }
 import ./numeric/noise as noises
 import ./numeric/patterns { each_pattern }
+import ./numeric/peaks as summits
 import ./numeric/product
 import ./numeric/rotation { Turns, rotate_band }
 import ./numeric/search

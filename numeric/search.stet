@@ -16,7 +16,8 @@ const precision_share = 1e-11
 // A slope or a curve of this share of the precision could be an error in a series.
 const slack_share = 1.0 / 16.0
 
-pub data Top { direction: Vec3<F64>, height: F64 }
+// On some line through it, heights are within `spread` of its own for `length` radians.
+pub data Top { direction: Vec3<F64>, height: F64, spread: F64 = 0.0, length: F64 = 0.0 }
 
 pub fn highest(terrain: Terrain) -> Top {
   // Any direction that isn't below the mean will beat this.
@@ -32,6 +33,18 @@ pub fn highest(terrain: Terrain) -> Top {
   })
 
   best
+}
+
+// Every peak is among these, perhaps more than once. So are many places on each level ridge,
+// shoulder or plain.
+pub fn tops(terrain: Terrain) -> List<Top> {
+  var found = List<Top>()
+  precision = precision_share * terrain.typical_height()
+  each_cell(terrain, (square, cell, edit parts) => {
+    cell.examine(square, Sizes.of(cell.series), precision, edit parts, top => found.push(top))
+  })
+
+  found
 }
 
 // Visits each square as a cell, and then any parts that `visit` adds to the list.
@@ -56,13 +69,17 @@ type Cell {
 
 fn Cell.top_at(self, square: Square, s: F64, t: F64) -> Top {
   (along, across) = (@s_middle + s * @s_scale, polynomial.value_at(@t_middle, s) + t * @t_scale)
+  line = patch.line_at(@series, t)
   Top {
     direction: if @is_swapped {
       square.direction_at(across, along)
     } else {
       square.direction_at(along, across)
     },
-    height: polynomial.value_at(patch.line_at(@series, t), s),
+    height: polynomial.value_at(line, s),
+    spread: 2.0 * variation(line),
+    // A degree of longitude may be shorter than one of latitude.
+    length: @s_scale * square.half_width / 2.0,
   }
 }
 

@@ -1,8 +1,13 @@
 // A function without its mean, and scaled so that its largest weight is 1. A search then works the
 // same way however large or faint the function is, and however much of it is constant.
 
+import vectors { Vec3 }
 import ./energy { typical_value }
 import ./layout { Band, band_start, weight_count }
+import ./patterns { each_pattern }
+
+// Heights count as the same if they differ by this share of the gap from the lowest to the highest.
+pub const tolerance_share = 1e-9
 
 // A height of 1 stands for `scale` above the function's mean, or below it if `scale` is negative.
 pub data Terrain { highest_band: Band, weights: List<F64>, scale: F64 }
@@ -36,3 +41,9 @@ pub fn Terrain.upside_down(self) -> Terrain {
 
 // It's at most half of the gap between the highest and the lowest.
 pub fn Terrain.typical_height(self) -> F64 { typical_value(@weights) }
+
+pub fn Terrain.height_at(self, direction: Vec3<F64>) -> F64 {
+  var total = 0.0
+  each_pattern(direction, @highest_band, (i, value) => { total += @weights[i] * value })
+  total
+}

@@ -1,0 +1,125 @@
+import harmonics { Direction, Expansion, Peak }
+import math { tau }
+import vectors { vec3 }
+import extra/space { Quat }
+import ./helpers { fitted_constant, is_along, point, power, raised, ridge, slope, two_talkers }
+
+const axis = vec3(1.0, 2.0, 3.0)
+const up = vec3(0.0, 0.0, 1.0)
+
+// Whether these are the peaks, in any order, with their values to six places.
+fn are_peaks(found: [Peak], expected: [(F64, Direction)], tolerance: F64 = 1e-9) -> Bool {
+  found.size == expected.size and expected.all(((value, toward)) => {
+    found.any(
+      peak => peak.value.is_near(value, 5e-7) and is_along(peak.direction, toward, tolerance)
+    )
+  })
+}
+
+test "a slope has one peak, at any size" {
+  (size, uphill) = (each(1.0, 1e100, 1e-200, 1e153, 1e-305), vec3(1.0, 2.0, 2.0))
+  f = raised(slope(uphill), 2.0).scaled(size)
+  expect f.peaks() is [peak]
+    and (peak.value / size).is_near(5.0, 1e-13)
+    and is_along(peak.direction, uphill, 1e-10)
+  expect f.peaks(6.0 * size).is_empty()
+}
+
+test "two talkers are two peaks, and the louder comes first" {
+  loud = two_talkers().peaks(at_least: 1.0)
+  expect are_peaks(
+    loud,
+    [(2.116236, vec3(0.99952, -0.03109, 0.0)), (1.753640, vec3(-0.04306, 0.99907, 0.0))],
+    1e-5,
+  )
+  expect loud[0].value > loud[1].value
+  expect two_talkers().peaks(loud[1].value) == loud
+  expect two_talkers().peaks().size > 2
+}
+
+test "equal peaks are each listed once, even if they're negative" {
+  xyz = slope(vec3(1.0, 0.0, 0.0)).times(slope(vec3(0.0, 1.0, 0.0))).times(slope(up))
+  corners = [
+    vec3(1.0, 1.0, 1.0),
+    vec3(1.0, -1.0, -1.0),
+    vec3(-1.0, 1.0, -1.0),
+    vec3(-1.0, -1.0, 1.0),
+  ]
+  expect are_peaks(xyz.peaks(), corners.map(corner => (0.192450, corner)))
+  expect are_peaks(raised(xyz, -1.0).peaks(), corners.map(corner => (-0.807550, corner)))
+  expect xyz.peaks() == xyz.peaks() and xyz.dominant_direction() is none
+}
+
+test "the ring around a point isn't a peak, however it's turned" {
+  angle = each(0.0, 1.0)
+  along = axis / axis.length() * (angle / 2.0).sin()
+  pole = Quat { parts: [along.x, along.y, along.z, (angle / 2.0).cos()] }.rotate(up)
+  expect are_peaks(point(up, 4).rotated_about(axis, angle).peaks(), [
+    (1.989437, pole),
+    (0.397887, -pole),
+  ])
+}
+
+test "a level ridge isn't a peak, however flat it is or small its ring" {
+  (toward, angle, exponent) = (each(up, axis), each(tau / 4.0, 1.0, 0.1, 0.03), each(2, 4))
+
+  // That hollow is too shallow to be more than rounding.
+  if exponent == 4 and angle < 0.2 { return }
+  expect raised(ridge(toward, angle.cos(), exponent), 1.0).peaks().is_empty()
+}
+
+test "a ridge that's slightly tilted has one peak" {
+  (tilt, toward) = (each(1e-6, 1e-3), vec3(0.8, 0.0, 0.6))
+  f = ridge(up, 0.6, each(2, 4)).plus(slope(toward).scaled(tilt))
+  expect are_peaks(f.peaks(), [(tilt, toward)], 1e-7)
+}
+
+test "a flat top is one peak" {
+  (toward, exponent) = (each(up, axis), each(2, 3, 4))
+  f = power(raised(slope(-toward / toward.length()), 1.0), exponent).scaled(-1.0)
+  expect are_peaks(f.peaks(), [(0.0, toward)], [1e-4, 3e-3, 3e-2][exponent - 2])
+}
+
+test "a shoulder isn't a peak, and nor is a plain" {
+  toward = each(up, axis / axis.length())
+  expect are_peaks(power(slope(toward), 3).peaks(), [(1.0, toward)])
+  expect are_peaks(Expansion.from_lobe(:cardioid(10.0), toward, 10).kept.peaks(), [(1.0, toward)])
+}
+
+// Along the equator this is y^3 - 3 half^2 y, whose peak is 2 * half from the pass beside it.
+test "a peak is found just above a shoulder" {
+  (half, y) = (2e-3, slope(vec3(0.0, 1.0, 0.0)))
+  f = power(y, 3).minus(y.scaled(3.0 * half * half)).plus(ridge(up, 0.0, 2))
+  expect are_peaks(
+    f.peaks(),
+    [
+      (1.0 - 3.0 * half * half, vec3(0.0, 1.0, 0.0)),
+      (0.0, vec3(1.0, -half, 0.0)),
+      (0.0, vec3(-1.0, -half, 0.0)),
+    ],
+    1e-8,
+  )
+}
+
+test "a faint slope on a large constant has its peak" {
+  expect are_peaks(raised(slope(axis).scaled(1e-9), 288.0).peaks(), [(288.0, axis)])
+}
+
+test "rounding makes no peaks" {
+  expect Expansion.constant(1.0).peaks().is_empty()
+  expect fitted_constant().peaks().is_empty()
+  expect Expansion.from_weights(fitted_constant().weights).peaks().is_empty()
+  expect two_talkers().minus(two_talkers().rotated_about(axis, tau)).peaks().is_empty()
+}
+
+// The ring is roughened by about 1e-8, which is well above the tolerance's billionth.
+test "rounding makes no peaks on a ring that was swamped by a glare" {
+  glare = two_talkers().rotated_about(axis, 1.0).scaled(1e8)
+  recovered = point(axis, 4).plus(glare).minus(glare)
+  expect are_peaks(recovered.peaks(), [(1.989437, axis), (0.397887, -axis)], 1e-6)
+}
+
+test "a least value that isn't finite is refused, even by a constant" {
+  f = each(two_talkers(), Expansion.constant(1.0))
+  expect f.peaks(each(F64.nan(), F64.infinity(), -F64.infinity())) fails :not_finite
+}
