@@ -104,7 +104,7 @@ fn Surroundings.survey(self, least_radius: F64) -> (F64, Bool) {
 
     if downhill is some(bearing)
         and (@rises_again(radius, bearing) or @rises_again(-radius, bearing)) {
-      return (radius / 2.0, false)
+      return (radius, false)
     }
 
     if @is_low_all_round(radius, heights) { return (radius, true) }
