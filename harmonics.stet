@@ -7,7 +7,7 @@ pub module
 
 must not panic
 
-part fitting, extremes
+part fitting, extremes, curing
 
 import math { pi }
 import vectors { Vec3 }
@@ -18,6 +18,7 @@ import ./numeric/energy {
 }
 import ./numeric/grid
 import ./numeric/layout { band_start, weight_count }
+import ./numeric/least_blur
 import ./numeric/least_squares { LeastSquares }
 import ./numeric/noise as noises
 import ./numeric/patterns { each_pattern }
@@ -25,7 +26,7 @@ import ./numeric/peaks as summits
 import ./numeric/product
 import ./numeric/rotation { Turns, rotate_band }
 import ./numeric/search
-import ./numeric/terrain { Terrain }
+import ./numeric/terrain { Terrain, tolerance_share }
 import ./problem
 
 pub type Band = layout.Band

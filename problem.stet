@@ -9,7 +9,8 @@ pub type Problem =
   | underdetermined
   | negative_smoothing
   | incomplete_row
-  | map_too_coarse(Size)  // The number of rows and of columns that are needed.
+  | map_too_coarse(Size)   // The number of rows and of columns that are needed.
+  | mean_below_floor(F64)  // The function's mean.
 
 pub Problem is Shown {
   fn text(self) -> Text {
@@ -24,6 +25,7 @@ pub Problem is Shown {
       :negative_smoothing => "smoothing can't be negative"
       :incomplete_row => "the map's values don't make whole rows"
       :map_too_coarse(needed) => "that many bands need a map of at least {needed} by {needed} cells"
+      :mean_below_floor(mean) => "no blur can help, since the mean, {mean}, is below the floor"
     }
   }
 }

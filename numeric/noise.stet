@@ -10,6 +10,7 @@
 
 import math
 import vectors { Vec3 }
+import ./energy { typical_value }
 import ./layout { Band, band_start, weight_count }
 import ./product { multiply }
 
@@ -99,6 +100,10 @@ fn Operand.moved(self, without_share: F64) -> List<F64> {
 pub fn could_explain(noise: Vec3<F64>, lean: Vec3<F64>) -> Bool {
   not (size_of(lean) > size_of(noise))
 }
+
+// How wrong a function's values may really be. This leaves far less room for luck than the noise
+// does, and for a new function it's some 1,000 roundings.
+pub fn likely_error(noise: [F64]) -> F64 { 1e-3 * typical_value(noise) }
 
 // Whether every band but the constant one could be noise.
 pub fn could_explain_variation(noise: [F64], highest_band: Band, weights: [F64]) -> Bool {

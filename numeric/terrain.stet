@@ -47,3 +47,16 @@ pub fn Terrain.height_at(self, direction: Vec3<F64>) -> F64 {
   each_pattern(direction, @highest_band, (i, value) => { total += @weights[i] * value })
   total
 }
+
+// Multiplies each band by a gain. The result has a scale of its own, which is relative to this
+// one's.
+pub fn Terrain.filtered(self, gains: [F64]) -> Terrain? {
+  require gains.size == @highest_band + 1
+
+  var weights = copy @weights
+  for band, gain in gains {
+    for edit weight in weights[band_start(band)..weight_count(band)] { weight *= gain }
+  }
+
+  Terrain.of(@highest_band, weights)
+}

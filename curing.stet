@@ -1,0 +1,44 @@
+// Blurs away the ringing that takes a function below a floor.
+
+part of harmonics
+
+// `expansion` is the original after `blurred(:gaussian(sharpness))`, or is the original itself if
+// there's no sharpness. `difference_energy` is the integral of their squared difference.
+pub data Cure { expansion: Expansion, sharpness: F64?, difference_energy: F64 }
+
+// Applies the least Gaussian blur that leaves the function nowhere below `floor`, within the
+// tolerance of `lowest`. The sharpness is within a thousandth of the greatest that would do.
+//
+// A blur keeps the mean, so this fails with `:mean_below_floor` if that's too low.
+pub fn Expansion.cured(self, floor: F64 = 0.0) -> Cure fails Problem {
+  check_finite(floor)
+  if floor - @mean() > @rounding() { fail :mean_below_floor(@mean()) }
+
+  sharpness = @sharpness_to_reach(floor)
+    else return Cure { expansion: self, sharpness: none, difference_energy: 0.0 }
+
+  expansion = @blurred(:gaussian(sharpness))
+  Cure { expansion, sharpness, difference_energy: expansion.minus(self).energy() }
+}
+
+// How far rounding may have moved a value.
+fn Expansion.rounding(self) -> F64 {
+  max(noises.likely_error(@noise), value_rounding * typical_value(@weights))
+}
+
+// There's none if the function needs no blur.
+fn Expansion.sharpness_to_reach(self, floor: F64) -> F64? {
+  terrain = try @terrain()
+  clearance = @mean() - floor
+  bottom = search.highest(terrain.upside_down())
+  dip = terrain.scale * bottom.height - clearance
+  if not (dip > @rounding()) { return none }
+
+  top = search.highest(terrain)
+  if dip <= tolerance_share * terrain.scale * (top.height + bottom.height) { return none }
+  if clearance <= @rounding() { return 0.0 }
+
+  // The estimate of rounding may be far too large, so a blur that's needed anyway doesn't rely on
+  // it.
+  least_blur.sharpness(terrain, clearance / terrain.scale, [bottom.direction, top.direction])
+}
