@@ -38,17 +38,21 @@ fn of_order(series: Patch, degree: Order, order: Order, steady: F64, slack: F64)
   for edit term in middle { term /= -F64(order) }
   if not (size(middle) <= reach) { return none }
 
-  // Further out than this, the steady term's slope outweighs those of all the terms below it.
-  var shifted = shifted_by(series, middle, degree), half_width = 0.0
-  for power in 1..order {
-    slope = F64(power) * size(shifted[power]) + if power == 1 { slack } else { 0.0 }
-    ratio = F64(order - 1) * slope / (F64(order) * steady)
-    half_width = max(half_width, ratio.pow(1.0 / F64(order - power)))
+  // Higher powers of s are cut off, which does no harm if the last ones have died away.
+  var shifted = shifted_by(series, middle, degree)
+  if not (shifted.sum(row => row[term_count - 2].abs() + row[term_count - 1].abs()) <= slack) {
+    return none
   }
 
-  // Higher powers of s were cut off, which does no harm if the last ones have died away.
-  last_terms = shifted.sum(row => row[term_count - 2].abs() + row[term_count - 1].abs())
-  if not (half_width <= 0.5 and last_terms <= slack) { return none }
+  // Nowhere is level where this is positive, since the steady term's slope outweighs the others'.
+  var least_slope = polynomial.zero
+  for power in 1..order { least_slope[power - 1] = -F64(power) * size(shifted[power]) }
+  least_slope[0] -= slack
+  least_slope[order - 1] = F64(order) * steady
+
+  var half_width = 1.0
+  while polynomial.value_at(least_slope, 0.7 * half_width) > 0.0 { half_width *= 0.7 }
+  if half_width == 1.0 { return none }
 
   var factor = 1.0
   for edit row in shifted {
