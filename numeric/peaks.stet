@@ -22,7 +22,7 @@ pub fn of(terrain: Terrain, doubt: F64) -> List<Top> {
   // Neither of these is more than the gap, and they save a search for the lowest.
   fall = max(tolerance_share * max(highest.height, 2.0 * terrain.typical_height()), doubt)
 
-  // By Bernstein's inequality, nothing can fall that far in a smaller circle.
+  // By Bernstein's inequality, nothing falls by the tolerance within a smaller circle.
   least_radius = tolerance_share.sqrt() / F64(terrain.highest_band)
 
   var peaks = List<Top>(), surveyed = List<(Top, F64)>()
@@ -96,10 +96,8 @@ fn Surroundings.survey(self, least_radius: F64) -> (F64, Bool) {
 
     // A circle that went right round a small ring would be low too. But the first way down from a
     // ring leads across its hollow, and up the other side.
-    if downhill is none
-        and heights.find_min_by(height => height) is some(i)
-        and heights[i] < @low_level {
-      downhill = F64(i) * step
+    if downhill is none and heights.any(height => height < @low_level) {
+      downhill = lowest_bearing(heights)
     }
 
     if downhill is some(bearing)
@@ -112,6 +110,22 @@ fn Surroundings.survey(self, least_radius: F64) -> (F64, Bool) {
   }
 
   (widest_radius, false)
+}
+
+// It's found between the samples, by a parabola, so that it hardly depends on where east is.
+fn lowest_bearing(heights: [F64]) -> F64? {
+  i = try heights.find_min_by(height => height)
+  (before, after) = beside(heights, i)
+  bend = before + after - 2.0 * heights[i]
+  offset = if bend > 0.0 { (before - after) / (2.0 * bend) } else { 0.0 }
+  (F64(i) + offset) * tau / F64(heights.size)
+}
+
+// The heights on either side of one on a circle.
+fn beside(heights: [F64], i: Size) -> (F64, F64) {
+  require i < heights.size
+
+  (heights[(i + heights.size - 1) % heights.size], heights[(i + 1) % heights.size])
 }
 
 // Whether low ground rises, on the way out from the last circle to this one.
@@ -128,8 +142,7 @@ fn Surroundings.is_low_all_round(self, radius: F64, heights: [F64]) -> Bool {
 
   step = tau / F64(heights.size)
   for i, height in heights {
-    (before, after) =
-      (heights[(i + heights.size - 1) % heights.size], heights[(i + 1) % heights.size])
+    (before, after) = beside(heights, i)
     is_crest = height >= before and height >= after
     if is_crest and not @stays_low_near(radius, F64(i) * step, step, height) { return false }
   }

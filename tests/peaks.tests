@@ -2,7 +2,9 @@ import harmonics { Direction, Expansion, Peak }
 import math { tau }
 import vectors { vec3 }
 import extra/space { Quat }
-import ./helpers { fitted_constant, is_along, point, power, raised, ridge, slope, two_talkers }
+import ./helpers {
+  fitted_constant, is_along, point, power, raised, random_expansion, ridge, slope, two_talkers,
+}
 
 const axis = vec3(1.0, 2.0, 3.0)
 const up = vec3(0.0, 0.0, 1.0)
@@ -122,4 +124,12 @@ test "rounding makes no peaks on a ring that was swamped by a glare" {
 test "a least value that isn't finite is refused, even by a constant" {
   f = each(two_talkers(), Expansion.constant(1.0))
   expect f.peaks(each(F64.nan(), F64.infinity(), -F64.infinity())) fails :not_finite
+}
+
+// Its slightest peak falls by about a billionth before the ground rises to a shoulder. Whether that
+// counted once depended on where the circles' samples fell.
+test "a peak that's only just listed is listed however it's turned" {
+  bumps = random_expansion(3, 3000808).scaled(0.0001516200115704344)
+  f = Expansion.from_weights(power(random_expansion(3, 3000807), 3).weights).plus(bumps)
+  expect f.rotated_about(axis, F64(each(1..=8))).peaks().size == f.peaks().size
 }
