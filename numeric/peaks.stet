@@ -31,9 +31,8 @@ pub fn of(terrain: Terrain, doubt: F64) -> List<Top> {
     is_level = top.spread <= fall
     if is_level and is_covered(top, surveyed, fall) { continue }
 
-    around = Surroundings.of(terrain, top.direction, fall)
-    (radius, is_peak) =
-      around.survey(if is_level { max(top.length, least_radius) } else { least_radius })
+    start = if is_level { max(top.length, least_radius) } else { least_radius }
+    (radius, is_peak) = Surroundings.of(terrain, top.direction).survey(start, fall)
     surveyed.push((top, radius))
     if is_peak and not tops[..i].any(higher => are_within(top, higher, radius)) { peaks.push(top) }
   }
@@ -55,17 +54,16 @@ fn is_covered(top: Top, surveyed: [(Top, F64)], fall: F64) -> Bool {
   false
 }
 
-// `east` and `north` are any two directions at right angles to `middle` and each other. Ground is
-// low if it's under `low_level`.
+// `east` and `north` are any two directions at right angles to `middle` and each other.
 type Surroundings {
   terrain: read Terrain,
   middle: Vec3<F64>,
   east: Vec3<F64>,
   north: Vec3<F64>,
-  low_level: F64,
+  height: F64,
 }
 
-fn Surroundings.of(terrain: Terrain, middle: Vec3<F64>, fall: F64) -> Surroundings {
+fn Surroundings.of(terrain: Terrain, middle: Vec3<F64>) -> Surroundings {
   aside = middle.cross(if middle.z.abs() < 0.5 { vec3(0.0, 0.0, 1.0) } else { vec3(1.0, 0.0, 0.0) })
   east = aside / aside.length()
   Surroundings {
@@ -73,98 +71,67 @@ fn Surroundings.of(terrain: Terrain, middle: Vec3<F64>, fall: F64) -> Surroundin
     middle,
     east,
     north: middle.cross(east),
-    low_level: terrain.height_at(middle) - fall,
+    height: terrain.height_at(middle),
   }
 }
 
-// A negative radius goes the opposite way.
-fn Surroundings.height_at(self, radius: F64, bearing: F64) -> F64 {
-  outward = @east * bearing.cos() + @north * bearing.sin()
-  @terrain.height_at(@middle * radius.cos() + outward * radius.sin())
-}
-
-// Tries wider and wider circles. Returns how far it got, and whether that circle was low all round.
-fn Surroundings.survey(self, least_radius: F64) -> (F64, Bool) {
+// Tries wider and wider circles. Returns how far it got, and whether the middle is like a peak.
+fn Surroundings.survey(self, least_radius: F64, fall: F64) -> (F64, Bool) {
   var radius = widest_radius
   while radius / 2.0 >= least_radius { radius /= 2.0 }
-
-  var downhill: F64? = none
-  while radius <= widest_radius {
-    count = 16 + (8.0 * radius * F64(@terrain.highest_band)).to_int_clamped(0, 1 << 30)
-    step = tau / F64(count)
-    heights = List.filled_by(count, i => @height_at(radius, F64(i) * step))
-
-    // A circle that went right round a small ring would be low too. But the first way down from a
-    // ring leads across its hollow, and up the other side.
-    if downhill is none and heights.any(height => height < @low_level) {
-      downhill = lowest_bearing(heights)
-    }
-
-    if downhill is some(bearing)
-        and (@rises_again(radius, bearing) or @rises_again(-radius, bearing)) {
-      return (radius, false)
-    }
-
-    if @is_low_all_round(radius, heights) { return (radius, true) }
+  while not @falls_all_round(radius, fall) {
+    if radius >= widest_radius { return (radius, false) }
     radius *= 2.0
   }
 
-  (widest_radius, false)
+  // A circle that went right round a small ring is low too. But a slightly smaller one still
+  // crosses the ring, where a peak has already started to fall.
+  var first = radius
+  for _ in 0..2 {
+    if @falls_all_round(0.8 * first, fall) { first *= 0.8 }
+  }
+
+  (radius, @falls_all_round(0.64 * first, fall / 100.0))
 }
 
-// It's found between the samples, by a parabola, so that it hardly depends on where east is.
-fn lowest_bearing(heights: [F64]) -> F64? {
-  i = try heights.find_min_by(height => height)
-  (before, after) = beside(heights, i)
-  bend = before + after - 2.0 * heights[i]
-  offset = if bend > 0.0 { (before - after) / (2.0 * bend) } else { 0.0 }
-  (F64(i) + offset) * tau / F64(heights.size)
+// How far the ground is below the middle.
+fn Surroundings.fall_at(self, radius: F64, bearing: F64) -> F64 {
+  outward = @east * bearing.cos() + @north * bearing.sin()
+  @height - @terrain.height_at(@middle * radius.cos() + outward * radius.sin())
 }
 
-// The heights on either side of one on a circle.
-fn beside(heights: [F64], i: Size) -> (F64, F64) {
-  require i < heights.size
+// A part of a circle, with the fall at each end.
+type Arc { start: F64, width: F64, first_fall: F64, last_fall: F64 }
 
-  (heights[(i + heights.size - 1) % heights.size], heights[(i + 1) % heights.size])
-}
+fn Arc.least_fall(self) -> F64 { min(@first_fall, @last_fall) }
 
-// Whether low ground rises, on the way out from the last circle to this one.
-fn Surroundings.rises_again(self, radius: F64, bearing: F64) -> Bool {
-  near = @height_at(0.5 * radius, bearing)
-  between = @height_at(0.7 * radius, bearing)
-  (near < @low_level and between > near)
-    or (between < @low_level and @height_at(radius, bearing) > between)
-}
+fn is_higher(a: Arc, b: Arc) -> Bool { a.least_fall() < b.least_fall() }
 
-// `heights` are evenly spaced round the circle. A ridge is likely to cross it between two of them.
-fn Surroundings.is_low_all_round(self, radius: F64, heights: [F64]) -> Bool {
-  if not heights.all(height => height < @low_level) { return false }
+fn Surroundings.falls_all_round(self, radius: F64, fall: F64) -> Bool {
+  // That's over two samples for each wave that the circle could have.
+  count = 16 + (8.0 * radius * F64(@terrain.highest_band)).to_int_clamped(0, 1 << 30)
+  step = tau / F64(count)
+  var arcs = Heap<Arc>(), last_fall = @fall_at(radius, 0.0), least = last_fall, most = last_fall
+  for i in 0..count {
+    if not (last_fall > fall) { return false }
+    next_fall = @fall_at(radius, F64(i + 1) * step)
+    arcs.push(
+      Arc { start: F64(i) * step, width: step, first_fall: last_fall, last_fall: next_fall },
+      is_higher,
+    )
+    (last_fall, least, most) = (next_fall, min(least, next_fall), max(most, next_fall))
+  }
 
-  step = tau / F64(heights.size)
-  for i, height in heights {
-    (before, after) = beside(heights, i)
-    is_crest = height >= before and height >= after
-    if is_crest and not @stays_low_near(radius, F64(i) * step, step, height) { return false }
+  // A ridge is likely to cross between two samples, but those waves can only bend so sharply.
+  while arcs.pop(is_higher) is some(arc) {
+    if not (arc.least_fall() > fall) { return false }
+    if arc.least_fall() - (most - least) * (arc.width / step).powi(2) > fall { continue }
+
+    width = arc.width / 2.0
+    middle_fall = @fall_at(radius, arc.start + width)
+    arcs.push(Arc { ..arc, width, last_fall: middle_fall }, is_higher)
+    arcs.push(Arc { ..arc, start: arc.start + width, width, first_fall: middle_fall }, is_higher)
   }
 
   true
-}
-
-// Closes in on the highest place on a circle that's within `step` of a bearing.
-fn Surroundings.stays_low_near(self, radius: F64, bearing: F64, step: F64, height: F64) -> Bool {
-  var best = height, best_bearing = bearing, offset = step
-  while best < @low_level {
-    offset /= 2.0
-    before = @height_at(radius, best_bearing - offset)
-    after = @height_at(radius, best_bearing + offset)
-
-    // A parabola through these three would rise by far less than they differ.
-    if not (best + max((before - best).abs(), (after - best).abs()) >= @low_level) { return true }
-    if max(before, after) > best {
-      best_bearing += if after > before { offset } else { -offset }
-      best = max(before, after)
-    }
-  }
-
-  false
 }

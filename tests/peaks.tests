@@ -3,7 +3,8 @@ import math { tau }
 import vectors { vec3 }
 import extra/space { Quat }
 import ./helpers {
-  fitted_constant, is_along, point, power, raised, random_expansion, ridge, slope, two_talkers,
+  fitted_constant, is_along, point, power, raised, random_directions, random_expansion, ridge,
+  slope, two_talkers,
 }
 
 const axis = vec3(1.0, 2.0, 3.0)
@@ -132,4 +133,25 @@ test "a peak that's only just listed is listed however it's turned" {
   bumps = random_expansion(3, 3000808).scaled(0.0001516200115704344)
   f = Expansion.from_weights(power(random_expansion(3, 3000807), 3).weights).plus(bumps)
   expect f.rotated_about(axis, F64(each(1..=8))).peaks().size == f.peaks().size
+}
+
+// Minus a square is 0 all round a loop, here an oval around the z axis, and is lower elsewhere.
+fn has_no_peak_on_loop(stretch: Int, width_squared: F64, seed: Int) -> Bool {
+  y = slope(vec3(0.0, 1.0, 0.0))
+  bowl = y.times(y).minus(raised(slope(up), -1.0).scaled(F64(0.5).powi(stretch)))
+  f = power(raised(bowl, -width_squared), 2).scaled(-1.0)
+  f.rotated_about(random_directions(1, seed)[0], 1.0).peaks().all(peak => peak.value < -1e-12)
+}
+
+test "the tip of a thin, level loop isn't a peak" { expect has_no_peak_on_loop(5, 2.5e-4, 3) }
+
+type Stretch = Int where 0 <= it <= 8
+
+test "no point of a level loop is a peak, however small or thin it is" (
+  stretch: Stretch,
+  seed: u32,
+) {
+  for width_squared in [1e-2, 1e-3, 2.5e-4] {
+    expect has_no_peak_on_loop(stretch, width_squared, seed)
+  }
 }
