@@ -103,6 +103,7 @@ type Step =
   | sharpen
   | unturn
   | drop_up_to(Limit)
+  | cure
 
 type Limit = Int where 0 <= it <= 3
 type Steps = List<Step> where it.size <= 10
@@ -117,6 +118,7 @@ fn after(f: Expansion, step: Step, other: Expansion) -> Expansion {
     :boost(chosen) => f.filtered(band => if band == chosen { 1e9 } else { 1.0 })
     :multiply => f.times_up_to(other, 3).kept
     :add_itself => f.plus(f)
+    :cure => f.cured().expansion
     :sharpen => f.minus(f.blurred(:gaussian(2.0)))
     :unturn => f.minus(f.rotated_about(vec3(0.0, 0.0, 1.0), pi))
   }
@@ -136,6 +138,9 @@ test "no run of calls gives noise a direction" (
     noise = after(noise, step, g) catch :too_large { return }
     expect noise.dominant_direction(0.0) is none
   }
+
+  expect noise.highest().direction is none and noise.lowest().direction is none
+  expect noise.peaks().is_empty()
 }
 
 test "a product doesn't hide the error of a light that was swamped" {

@@ -16,7 +16,17 @@ fn with_energy_1(f: Expansion) -> Expansion {
 }
 
 // Each of these can shrink a function a little, and leave its rounding behind.
-type Step = blur | sharpen | fade(FadedBand) | center | shade | square | add_light | put_out_light
+type Step =
+  | blur
+  | sharpen
+  | fade(FadedBand)
+  | center
+  | shade
+  | square
+  | add_light
+  | put_out_light
+  | cure
+
 type FadedBand = Int where 0 <= it <= 4
 type Repeats = Int where 1 <= it <= 8
 type Run = List<(Step, Repeats)> where it.size <= 5
@@ -40,6 +50,7 @@ fn Scene.take_step(edit self, step: Step) {
       @lights.push(light.rotated(@frame))
       @f.plus(light.rotated(@frame))
     }
+    :cure => @f.cured((@f.mean() + @f.lowest().value) / 2.0).expansion
     :put_out_light => if @lights.is_empty() { @f } else { @f.minus(@lights.remove(0)) }
   }
 }

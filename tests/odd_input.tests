@@ -12,6 +12,7 @@ type Step =
   | turn(Direction, F64)
   | blur(Lobe)
   | refit(List<Sample>, F64)
+  | cure(F64)
 
 fn is_direction(v: Direction) -> Bool { v.is_finite() and v != vec3(0.0, 0.0, 0.0) }
 
@@ -23,6 +24,7 @@ fn after(f: Expansion, step: Step) -> Expansion {
     :turn(axis, angle) => f.rotated_about(axis, angle)
     :blur(lobe) => f.convolved(lobe)
     :refit(samples, smoothing) => harmonics.fit(samples, 1, smoothing).expansion
+    :cure(floor) => f.cured(floor).expansion
   }
 }
 
@@ -33,6 +35,26 @@ test "no run of calls lets in a NaN or an infinity" (steps: List<Step>) {
     expect f.energy().is_finite() and f.weights.all(weight => weight.is_finite())
     if f.dominant_direction() is some(lean) { expect lean.length().is_near(1.0, 1e-15) }
   }
+}
+
+test "any function has extremes and peaks, and is cured or has too low a mean" (weights: [F64; 9]) {
+  f = Expansion.from_weights(weights) catch _ { return }
+  (high, low) = (f.highest(), f.lowest())
+  slack = 1e-13 * max(high.value, -low.value) + 1e-320
+  for direction in random_directions(20, 1) {
+    expect low.value - slack <= f.value_at(direction) <= high.value + slack
+  }
+
+  for peak in f.peaks() {
+    expect f.value_at(peak.direction).is_near(peak.value, 1e-11 * (high.value - low.value) + slack)
+  }
+
+  cure = f.cured() catch :mean_below_floor(mean) {
+    expect mean == f.mean() and mean < 0.0
+    return
+  }
+
+  expect cure.expansion.lowest().value >= -max(1e-9 * (high.value - low.value), 10.0 * slack)
 }
 
 test "any lobe that's accepted blurs without adding anything" (lobe: Lobe, band: LowBand) {

@@ -146,12 +146,13 @@ fn has_no_peak_on_loop(stretch: Int, width_squared: F64, seed: Int) -> Bool {
 test "the tip of a thin, level loop isn't a peak" { expect has_no_peak_on_loop(5, 2.5e-4, 3) }
 
 type Stretch = Int where 0 <= it <= 8
+type Width = Int where 0 <= it <= 2
 
 test "no point of a level loop is a peak, however small or thin it is" (
   stretch: Stretch,
+  width: Width,
   seed: u32,
 ) {
-  for width_squared in [1e-2, 1e-3, 2.5e-4] {
-    expect has_no_peak_on_loop(stretch, width_squared, seed)
-  }
+  set_time_limit(120s)
+  expect has_no_peak_on_loop(stretch, [1e-2, 1e-3, 2.5e-4][width], seed)
 }
