@@ -6,6 +6,7 @@ import vectors { vec3 }
 // Above these, the operations that take the most steps would run for minutes.
 const max_fit_band = 64
 const max_product_band = 400
+const max_search_band = 128
 
 // Repeats the work for a while, and prints the mean. It gets a new number each time, and its
 // answers are added up, so that it can't be optimized away.
@@ -20,7 +21,7 @@ fn time<E>(name: Str, work: fn(F64) -> F64 fails E) fails E {
 
   micros = F64((Clock.monotonic() - start).micros()) / F64(runs)
   if total.is_nan() { panic("{name} gave a NaN") }
-  Console.print("  {name.pad_end(10)}{micros.to_fixed(2).pad_start(14)} us")
+  Console.print("  {name.pad_end(14)}{micros.to_fixed(2).pad_start(14)} us")
 }
 
 fn time_all(band: Band) {
@@ -34,6 +35,16 @@ fn time_all(band: Band) {
   time("from_lobe", _ => Expansion.from_lobe(:cone(0.3), axis, band).lost_energy)
   time("rotated", n => f.rotated_about(axis, n + 1.0).mean())
   if band <= max_product_band { time("times", _ => f.times(f).mean()) }
+
+  if band <= max_search_band {
+    // A point has a level ring for every two bands, which is harder than a random function.
+    point = Expansion.from_lobe(:point, axis, band).kept
+    for (kind, g) in [("", f), (", point", point)] {
+      time("lowest{kind}", _ => g.lowest().value)
+      time("peaks{kind}", _ => F64(g.peaks().size))
+      time("cured{kind}", _ => g.cured(min(0.0, g.mean() - 0.01)).difference_energy)
+    }
+  }
 
   rows = 2 * band + 1
   map = List.filled_by(2 * rows * rows, _ => rng.normal())
