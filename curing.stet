@@ -11,6 +11,33 @@ pub data Cure { expansion: Expansion, sharpness: F64?, difference_energy: F64 }
 //
 // A blur keeps the mean, so this fails with `:mean_below_floor` if that's too low.
 pub fn Expansion.cured(self, floor: F64 = 0.0) -> Cure fails Problem {
+  spec is_too_low = floor - @mean() > @rounding()
+
+  claim if not floor.is_finite() { fails :not_finite }
+  claim if floor.is_finite() and is_too_low {
+    (fails :mean_below_floor(mean)) and identical(mean, @mean())
+  }
+
+  // Anything else is only refused if the blur or its difference is.
+  claim if floor.is_finite() and not is_too_low and fails {
+    @sharpness_to_reach(floor) is some(sharpness)
+      and not (@blurred(:gaussian(sharpness)) returns blur and blur.minus(self) succeeds)
+  }
+
+  claim if succeeds {
+    if result.sharpness is some(sharpness) {
+      identical(result.expansion, @blurred(:gaussian(sharpness)))
+        and identical(result.difference_energy, result.expansion.minus(self).energy())
+    } else {
+      identical(result.expansion, self) and result.difference_energy == 0.0
+    }
+  }
+
+  // Whatever the search says, a cure never costs any of the total or any band.
+  claim if succeeds {
+    result.expansion.integral() == @integral() and result.expansion.highest_band == @highest_band
+  }
+
   check_finite(floor)
   if floor - @mean() > @rounding() { fail :mean_below_floor(@mean()) }
 

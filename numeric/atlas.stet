@@ -90,6 +90,9 @@ fn waves_around(angle: F64, half_width: F64, highest_band: Band) -> List<Polynom
 fn fourier_terms(highest_band: Band, weights: [F64]) -> List<List<F64>> {
   require weights.size == weight_count(highest_band)
 
+  claim result.size == wave_count(highest_band)
+  claim every amounts in result { amounts.size == wave_count(highest_band) }
+
   var terms = List.filled(wave_count(highest_band), List.filled(wave_count(highest_band), 0.0))
   each_link(highest_band, (band, m, k, amount) => {
     // A complex term and its mirror images add up to a cosine in theta if m is even, or else a

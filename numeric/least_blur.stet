@@ -40,6 +40,8 @@ pub fn sharpness(terrain: Terrain, depth: F64, watched: [Vec3<F64>]) -> F64 {
 type Probe = List<F64>
 
 fn heights_by_band(terrain: Terrain, direction: Vec3<F64>) -> Probe {
+  claim result.size == terrain.highest_band + 1
+
   var parts = copy terrain.weights
   each_pattern(direction, terrain.highest_band, (i, value) => { parts[i] *= value })
   List.filled_by(
@@ -50,6 +52,8 @@ fn heights_by_band(terrain: Terrain, direction: Vec3<F64>) -> Probe {
 
 // The answer is sure if the probes include that blur's lowest and highest.
 fn seems_enough(terrain: Terrain, depth: F64, probes: [Probe], sharpness: F64) -> Bool {
+  require every probe in probes { probe.size == terrain.highest_band + 1 }
+
   gains = Lobe.gaussian(sharpness).gains(terrain.highest_band)
   var lowest = 0.0, highest = 0.0
   for probe in probes {
@@ -62,6 +66,8 @@ fn seems_enough(terrain: Terrain, depth: F64, probes: [Probe], sharpness: F64) -
 
 // The greatest sharpness that seems to be enough. Each step halves the range of its logarithm.
 fn bisect(terrain: Terrain, depth: F64, probes: [Probe], enough: F64, too_sharp: F64) -> F64 {
+  require every probe in probes { probe.size == terrain.highest_band + 1 }
+
   var low = max(enough, F64.smallest_normal()), high = too_sharp
   while high > (1.0 + fineness) * low {
     middle = low.sqrt() * high.sqrt()

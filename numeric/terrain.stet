@@ -17,9 +17,11 @@ pub data Terrain { highest_band: Band, weights: List<F64>, scale: F64 }
 pub fn Terrain.of(highest_band: Band, weights: [F64]) -> Terrain? {
   require weights.size == weight_count(highest_band)
 
+  claim (result is none) == every weight in weights[1..] { weight == 0.0 }
+
+  if weights[1..].all(weight => weight == 0.0) { return none }
   var scale = 0.0
   for weight in weights[1..] { scale = max(scale, weight.abs()) }
-  if scale == 0.0 { return none }
 
   var scaled = weights.map(weight => weight / scale)
   scaled[0] = 0.0
