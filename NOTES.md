@@ -35,5 +35,7 @@
 - A point's lost energy is infinite. Another lobe's is right to about four digits, however faint it
   is. So is a map's, until its detail nears the rounding of its values.
 - A function whose energy would overflow an F64 is refused, which takes weights of about 1e154.
-- A cure's tolerance is that of its result, so curing it again changes nothing.
-- A mean that's within rounding of the floor, on either side, is at the floor.
+- A cure that has to blur leaves no dip beyond a billionth of its result's gap, and doesn't allow
+  for the estimate of rounding. So curing the result again changes nothing.
+- However exact its weights are, a function is constant but for rounding if it varies by under 1e-14
+  of its mean.

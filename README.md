@@ -39,14 +39,57 @@ demo/main.stet is a longer example that draws its skies in the terminal. Build i
 | Rotate | `rotated(quaternion)`, with a `Quat` from extra/space, or `rotated_about(axis, radians)` |
 | Blur | `blurred(lobe)` for a mean over the lobe, `convolved(lobe)` for an integral over it, or `filtered(band => gain)` |
 | Drop bands | `truncated(limit)` |
+| Cure ringing | `cured(floor = 0.0)`, which gives the `expansion`, the `sharpness` and the `difference_energy` |
 | Integrate | `integral()`, `mean()`, `dot(other)`, `energy()`, `band_energy(band)` |
 | Read | `value_at(direction)`, `dominant_direction()`, `band(band)`, `weights`, `highest_band` |
+| Find highs and lows | `highest()`, `lowest()`, `peaks(at_least = none)`, which each give a `value` and a `direction` |
 
 - A lobe is `:point`, `:cone(radians)`, `:cosine(power)`, `:cardioid(power)` or `:gaussian(sharpness)`, and lobe.stet gives their formulas.
 - Each call that takes a `limit` returns a `Truncated`, with the function that was `kept` and the `lost_energy`. Energy is the integral of a function's square.
 - The dominant direction is the one that the function leans toward, which isn't always its peak. A balanced function has none, and nor has one whose lean could be rounding error.
 - A direction is a vector of any length but 0. Bad data, such as a NaN or too few samples, fails with a `Problem`. A band or a `min_share` that's out of range is the caller's bug, and panics.
 - The weight for band l and order m is at index l² + l + m. The patterns are orthonormal and have no Condon–Shortley sign, so band 1 is y, z and x, each times √(3/4π). That's the order and the signs of ambisonics' ACN. Some graphics code negates the odd orders.
+
+## Highs, lows and ringing
+```stet
+import vectors { vec3 }
+import you/harmonics { Expansion }
+
+fn main() {
+  first = Expansion.from_lobe(:point, vec3(1.0, 0.0, 0.0), 4).kept
+  second = Expansion.from_lobe(:point, vec3(0.0, 1.0, 0.0), 4).kept
+  for talker in first.plus(second.scaled(0.8)).peaks(at_least: 1.0) {
+    bearing = talker.direction.y.atan2(talker.direction.x).to_degrees()
+    Console.print("{talker.value.to_fixed(2)} at {bearing.to_fixed(0)} degrees")  // 2.12 at -2, 1.75 at 92
+  }
+
+  sun = Expansion.from_lobe(:point, vec3(1.0, 2.0, 2.0), 2).kept
+  red = sun.scaled(10.0).plus(Expansion.constant(0.5))
+  var blue = sun.scaled(6.0).plus(Expansion.constant(0.9))
+  Console.print("darkest red: {red.lowest().value.to_fixed(2)}")  // -0.93
+
+  cure = red.cured()
+  if cure.sharpness is some(sharpness) { blue = blue.blurred(:gaussian(sharpness)) }
+  Console.print("now: {cure.expansion.lowest().value.to_fixed(2)}")  // 0.00
+  Console.print("brightest blue: {blue.highest().value.to_fixed(2)}")
+}
+```
+
+**The tolerance** is a billionth of the gap between a function's highest and lowest values, or its rounding if that's more.
+
+**`highest` and `lowest`** are never beaten by more than the tolerance. If directions tie, the same call always gives the same one. A function that's constant but for rounding has no direction, and no peaks.
+
+**`peaks`** lists the directions that are higher than all around, highest first. A level ridge isn't a peak.
+- To be listed, a peak has to fall by the tolerance all the way round some circle, with nothing higher inside it. The circles' radii are a quarter of a radian, an eighth, and so on down.
+- So a peak may be left out if it's only a few billionths of the gap above the pass to higher ground, or if it's on a ridge or a plain that falls by less than the tolerance within a quarter of a radian. One that's right at that limit may come and go as you turn the function.
+- A top that's flatter than the eighth power of the distance may be left out too. So may a flat top that's within a quarter of a radian of a level ridge of the same height. A tiny ring whose hollow is within the tolerance may count as one flat top.
+- Rounding here is the whole of the estimate that's described at the end of this page. It's about 1e-10 of a new function's variation, or of anything that has since been cancelled, and about 1e-8 of a product in band 32.
+- A flat top's direction is less exact than its value. It's right to about 1e-5 for a fourth power of the distance, and 1e-2 for an eighth.
+
+**`cured`** applies the least `:gaussian` blur that leaves the function nowhere below the floor, within the tolerance. Its sharpness is within a thousandth of the greatest that would do.
+- A function that needs no blur comes back unchanged, with no sharpness and an energy of 0.
+- If the mean is at the floor, within rounding, and the function dips below it, the sharpness is 0 and the result is constant. A lower mean fails with `:mean_below_floor(mean)`.
+- Rounding here is a thousandth of the estimate, so it's about 1e-13 of a new function's values.
 
 ## Speed
 Only time and memory limit the number of bands. These times are from bench/main.stet, on one core of a Xeon server. `fit` had two samples for each weight, and `fit_map` had 2L + 1 rows.
@@ -59,6 +102,14 @@ Only time and memory limit the number of bands. These times are from bench/main.
 | `fit_map` | 1 µs | 50 µs | 20 ms | 26 s | L × cells + rows² |
 | `times` | 3 µs | 0.4 ms | 0.9 s | | L⁴, and 100 s at 400 |
 | `fit` | 4 µs | 6 ms | | | L⁴ × samples, and 19 s at 64 |
+
+The searches depend on the function's shape. These times are for random weights, and then for a `:point`, which has a level ring for every two bands. The slowest shapes that were tried are fourth powers, which are flat along winding curves. At band 32 those took up to a second, and up to 3 s when they were very slightly tilted.
+
+| Highest band, L | 2 | 16 | 32 | 128 | Grows as |
+|-|-:|-:|-:|-:|-|
+| `highest`, `lowest` | 0.1 ms, 2 ms | 2 ms, 7 ms | 14 ms, 15 ms | 1.1 s, 1.1 s | L³ |
+| `peaks` | 0.3 ms, 0.2 ms | 18 ms, 0.1 s | 0.2 s, 0.4 s | 35 s, 23 s | L⁴ |
+| `cured` | 0.5 ms, 7 ms | 14 ms, 60 ms | 40 ms, 0.2 s | 2.4 s, 20 s | L³, for each of a few searches |
 
 A function takes 16 bytes for each weight. `fit_map` makes a second pass if it loses under a millionth of the energy, and its rows² only shows in a tall, narrow map: a pass over 20,000 rows takes a second.
 
@@ -76,6 +127,9 @@ A function takes 16 bytes for each weight. `fit_map` makes a second pass if it l
 - `plus`, `minus` and `scaled` do just that to each weight.
 - Adding, subtracting, scaling, rotating and blurring never lower the highest band.
 - A function whose band 1 is missing or all zeros has no dominant direction.
+- `cured` gives either the function itself, with an energy of 0, or exactly what `blurred` gives at the sharpness that it reports, with the energy of their difference. So it keeps the integral exactly, and the highest band.
+- `peaks` lists nothing below `at_least`.
+- A function that's all zeros above band 0 has its mean as its highest and lowest values, with no direction and no peaks.
 
 **Which calls give a result.** Proofs about rounding can't reach the top of an F64's range, or follow a sine, so this is where they stop.
 
@@ -91,6 +145,8 @@ A function takes 16 bytes for each weight. `fit_map` makes a second pass if it l
 | `fit_map` | refuse a damaged or too coarse map, and otherwise only an energy that comes out infinite or NaN | The same |
 | `rotated_about` | refuse a bad axis or angle, and otherwise only what `rotated` would | That any other axis and angle make a rotation |
 | `fit` | refuse a bad sample or smoothing, and too few samples. Any other refusal is `:underdetermined` or `:too_large` | That good samples are accepted, and bunched ones refused |
+| `peaks` | succeed just when `at_least` is finite or left out | That its search ends, as for `highest` and `lowest` |
+| `cured` | refuse a floor that isn't finite, or is above the mean by more than the estimated rounding, and otherwise only what its blur or that blur's difference would | That estimate, that the blur is accepted, and that its search ends |
 
 For `filtered`, that's only proved for the closures that this package passes it, but the step after calling yours is proved to succeed for any such gains.
 
@@ -102,9 +158,11 @@ The rest of the arithmetic is compared with textbook formulas, numerical integra
 - A filter scales each band by its gain, and a blur by its lobe's.
 - A blur strengthens no band beyond rounding, which was tried in every band up to 2200.
 - A fit is the closest to its samples, and one that rounding would decide is refused.
+- No direction beats `highest` or `lowest`, even on a level or nearly level ridge. Each peak is real, is listed once and in order, and turns with its function, and no clear one is missed. A cure reaches its floor, and a thousandth more sharpness wouldn't. Those were compared with known answers, samples and plain climbs, up to band 64.
 - The dominant direction is right, and rounding doesn't give a function one. Each weight carries an estimate of its rounding error, so that also holds when large functions cancel, at once or in stages, when the bands that hid the noise are dropped, and when a fit or a run of products magnifies it. Thousands of steps of a running mean or a wave don't lose a real direction, and nor do hundreds of products that track or sharpen a beam.
 
 That estimate isn't a bound, and it has these limits:
 - **It can miss noise, rarely.** It's made of errors that look random and are far too large, and those can cancel by luck, as they did once in 20 million tries. It also falls behind an error in a function's scale after some 35 squarings in a row, since it can't tell whether you normalized them.
 - **It can outgrow a real lean in a long loop.** That happens if the loop is chaotic, or is only kept stable by numbers that you read from the function, since those carry no estimate. Normalizing did no harm in the loops that were tried. But a loop that multiplies by a lobe and subtracts `Expansion.constant(f.mean())` can lose its direction after a few hundred rounds. Subtract `f.truncated(0).kept` instead, or start the estimate again with `Expansion.from_weights(f.weights)`.
+- **The searches share those limits.** Once the estimate has outgrown a function, its extremes have the right values but no direction, and it has no peaks. When it's a thousand times a dip, `cured` takes that dip for rounding. And since `cured` leaves less room for luck, it mistook rounding for a real dip or a low mean in about 1 of 4,000 tries, where constants or slopes had cancelled to nothing.
 - **It starts with the numbers that you give.** `from_weights` takes its weights to be right to their last few digits, so a function that's saved and loaded forgets its error.

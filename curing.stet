@@ -65,7 +65,6 @@ fn Expansion.sharpness_to_reach(self, floor: F64) -> F64? {
   if dip <= tolerance_share * terrain.scale * (top.height + bottom.height) { return none }
   if clearance <= @rounding() { return 0.0 }
 
-  // The estimate of rounding may be far too large, so a blur that's needed anyway doesn't rely on
-  // it.
+  // The rounding may be far less than its estimate, so a blur that's needed doesn't allow for it.
   least_blur.sharpness(terrain, clearance / terrain.scale, [bottom.direction, top.direction])
 }

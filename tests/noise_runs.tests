@@ -111,7 +111,7 @@ test "a product still finds a faint lean after a loop that's stable" (
 ) {
   var f = lobe_along(:gaussian(3.0), axis), before = f
   for round in 0..rounds { (f, before) = (after_round(kind, round, f, before), f) }
-  expect f.dominant_direction() is not none
+  expect f.dominant_direction() is not none and f.highest().direction is not none
 
   faint = f.filtered(band => if band == 1 { F64(0.1).powi(faintness) } else { 1.0 })
   product = faint.times(Expansion.constant(1.0))
