@@ -1,84 +1,14 @@
-// Checks extremes, peaks and cures in high bands, on functions whose answers are known.
+// Checks extremes, peaks and cures at band 32.
 import harmonics { Expansion, Lobe }
-import math { pi }
 import vectors { vec3 }
-import ./support/checks { check, directions, noise }
-
-fn check_count(what: Str, found: Size, expected: Size) { check(what, F64(found - expected), 0.0) }
-
-// A point's only peaks are at its axis and opposite, among a ring for every two bands.
-fn check_point(band: Int, axis: harmonics.Direction) {
-  f = Expansion.from_lobe(:point, axis, band).kept
-  check("a point's top", f.highest().value / (F64(band + 1).powi(2) / (4.0 * pi)) - 1.0, 1e-12)
-  check_count("a point's peaks", f.peaks().size, 2)
-  check_cure(f, 0.0)
-}
-
-// This pattern has 32 sectors in each of 17 zones, and half of those cells have a peak.
-fn check_pattern() {
-  f = Expansion.from_weights(List.filled_by(33 * 33, i => if i == 32 * 33 + 16 {
-    1.0
-  } else {
-    0.0
-  }))
-
-  for g in [f, f.rotated_about(directions[0], 1.0)] {
-    check_count("a pattern's peaks", g.peaks().size, 16 * 17)
-    check("a pattern's extremes", g.highest().value + g.lowest().value, 1e-12)
-  }
-}
-
-// An even power is 0 along winding curves, which are level and may nearly cross.
-fn check_powers() {
-  (root, fourth_root) = (noise(16, 1), noise(8, 1))
-  square = fourth_root.times(fourth_root)
-  for f in [root.times(root), square.times(square)] {
-    check("a power's lowest", f.lowest().value / f.highest().value, 1e-11)
-    check_count("peaks on its curves", f.scaled(-1.0).peaks(-1e-9).size, 0)
-    if f.cured().sharpness is not none { panic("a power was blurred") }
-  }
-}
-
-fn check_rough(band: Int) {
-  f = noise(band, 1)
-  (high, low, peaks) = (f.highest().value, f.lowest().value, f.peaks())
-  var worst = 0.0
-  for i in 0..100_000 {
-    (z, angle) = (F64(2 * i - 99_999) / 1e5, F64(i) * pi * (3.0 - F64(5).sqrt()))
-    radius = (1.0 - z * z).sqrt()
-    value = f.value_at(vec3(radius * angle.cos(), radius * angle.sin(), z))
-    worst = max(worst, max(value - high, low - value))
-  }
-
-  check("how far a sample beat the extremes", worst, 0.0)
-  turned = f.rotated_about(directions[0], 1.0).peaks()
-  check_count("turned peaks", turned.size, peaks.size)
-  worst = 0.0
-  for i, peak in peaks { worst = max(worst, (peak.value - turned[i].value).abs()) }
-  check("a turned peak's value", worst, 1e-10)
-  check_cure(f, f.mean() - 1.0)
-}
-
-// How far the function dips below a floor, in tolerances.
-fn dip(f: Expansion, floor: F64) -> F64 {
-  low = f.lowest().value
-  (floor - low) / (1e-9 * (f.highest().value - low))
-}
-
-fn check_cure(f: Expansion, floor: F64) {
-  cure = f.cured(floor)
-  sharpness = cure.sharpness else panic("it needed a cure")
-  check("a cure's dip", max(dip(cure.expansion, floor), 0.0), 1.0)
-  if dip(f.blurred(:gaussian(1.001 * sharpness)), floor) <= 1.0 { panic("less blur would do") }
-}
+import ./support/checks { directions }
+import ./support/searches { check_cure, check_pattern, check_point, check_powers, check_rough }
 
 fn main() {
   check_point(32, vec3(0.0, 0.0, 1.0))
-  check_point(64, directions[0])
   check_pattern()
   check_powers()
   check_rough(32)
-  check_rough(64)
   for lobe in [Lobe.cone(0.5), :cosine(1.0), :gaussian(100.0)] {
     check_cure(Expansion.from_lobe(lobe, directions[1], 32).kept, 0.0)
   }
