@@ -17,6 +17,9 @@
    that's more.
 9. Every peak that I'm given is really there, and turning my function only turns its peaks.
 10. A cured function keeps my total, and is nowhere below my floor, beyond the tolerance.
+11. When I add the package to my program as README.md says, or update to it, it's accepted as ready
+    at the first try.
+12. No call panics, within the limits that README.md gives.
 
 ## Other rules
 - A band of zeros counts toward the highest band. So a sum has the higher of its operands' highest

@@ -1,21 +1,9 @@
 #!/bin/sh
-# Adds the package to a new program, as README.md says.
-set -eu
+# Adds the package to a new program, and runs an example, as README.md says.
+. test/support/newcomer.sh
 
-package=$PWD
-work=$(mktemp -d)
-trap 'rm -rf "$work"' EXIT
-cd "$work"
+add "$package"
 
-# A newcomer has none of the proofs that this machine has found.
-export STET_CACHE="$work/cache"
-
-stet new program tool empty >/dev/null
-cd program
-
-status=0
-stet add "$package" you/harmonics >../added.txt 2>&1 || status=$?
-cat ../added.txt
-[ "$status" = 0 ]
-[ "$(tail -n 1 ../added.txt)" = "add: passed." ]
-if grep -q -e 'error:' -e 'NOT PROVED' ../added.txt; then exit 1; fi
+sed -n '/^## Highs, lows and ringing$/,/^```$/p' "$package/README.md" | sed '1,2d;$d' >src/main.stet
+expect_lines '2.12 at -2 degrees' '1.75 at 92 degrees' 'darkest red: -0.93' 'now: 0.00' \
+  'brightest blue: 3.71'
