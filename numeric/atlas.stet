@@ -38,13 +38,15 @@ pub inline fn each_square(highest_band: Band, weights: [F64], visit: fn(Square, 
     (phi, waves_around(phi, half_width, highest_band))
   })
 
+  count = wave_count(highest_band)
   for is_turned in [false, true] {
     terms =
       fourier_terms(highest_band, if is_turned { turned(highest_band, weights) } else { weights })
     for row in 0..rows {
       theta = pi / 4.0 + F64(2 * row + 1) * half_width
       waves_in_theta = waves_around(theta, half_width, highest_band)
-      factors = terms.map(amounts => combination(amounts, waves_in_theta))
+      factors =
+        List.filled_by(count, wave => combination(terms[wave * count..][..count], waves_in_theta))
       for (phi, waves) in columns {
         visit(Square { is_turned, theta, phi, half_width }, sum_of_products(factors, waves))
       }
@@ -55,6 +57,8 @@ pub inline fn each_square(highest_band: Band, weights: [F64], visit: fn(Square, 
 // Takes (x, y, z) to (-x, z, y), which is its own inverse.
 fn turned(highest_band: Band, weights: [F64]) -> List<F64> {
   require weights.size == weight_count(highest_band)
+
+  claim result.size == weights.size
 
   turns = Turns.of(Quat { parts: [0.0, F64(0.5).sqrt(), F64(0.5).sqrt(), 0.0] })
   var moved = copy weights
@@ -86,23 +90,22 @@ fn waves_around(angle: F64, half_width: F64, highest_band: Band) -> List<Polynom
   waves
 }
 
-// For each wave in phi, how much the function has of that times each wave in theta.
-fn fourier_terms(highest_band: Band, weights: [F64]) -> List<List<F64>> {
+// A row for each wave in phi, with how much the function has of that times each wave in theta.
+fn fourier_terms(highest_band: Band, weights: [F64]) -> List<F64> {
   require weights.size == weight_count(highest_band)
 
-  claim result.size == wave_count(highest_band)
-  claim every amounts in result { amounts.size == wave_count(highest_band) }
+  claim result.size == wave_count(highest_band) * wave_count(highest_band)
 
-  var terms = List.filled(wave_count(highest_band), List.filled(wave_count(highest_band), 0.0))
+  count = wave_count(highest_band)
+  var terms = List.filled(count * count, 0.0)
   each_link(highest_band, (band, m, k, amount) => {
     // A complex term and its mirror images add up to a cosine in theta if m is even, or else a
     // sine.
     sign = if (m + 1) % 4 < 2 { 1.0 } else { -1.0 }
     total = sign * amount * (if m == 0 { 1.0 } else { 2.0 }) * (if k == 0 { 1.0 } else { 2.0 })
-    terms[2 * m][2 * k + m % 2] += total * weights[index_of(band, m)]
-    if m > 0 {
-      terms[2 * m + 1][2 * k + m % 2] += total * weights[index_of(band, -m)]
-    }
+    at = 2 * m * count + 2 * k + m % 2
+    terms[at] += total * weights[index_of(band, m)]
+    if m > 0 { terms[at + count] += total * weights[index_of(band, -m)] }
   })
 
   terms
