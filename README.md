@@ -116,7 +116,7 @@ A function takes 16 bytes for each weight. `fit_map` makes a second pass if it l
 ## What's proved
 **For every function and call:**
 - No function has a NaN or an infinity among its weights, or as its energy. That's a claim on the type, so it covers calls that are added later. It holds because each new function's energy is checked on every call, and a finite energy is proved to need finite weights.
-- No call panics, if its band and `min_share` are in range and memory lasts.
+- No call panics, if its band and `min_share` are in range and memory lasts. `stet add` proves that again on your machine, and test/add.sh tests that it does so at the first try.
 
 **Of the calls that give a result:**
 - `rotated` and `rotated_about` never mix bands: each band of the result depends only on that band and the rotation.
