@@ -1,5 +1,10 @@
 # Notes
 
+## Open question
+- What's the heading of a function that leans straight up or down? The ticket that asked for
+  headings doesn't say. Nothing is left to scale to length 1, so for now there's none. Nor is there
+  one if what's left could be rounding, since that wouldn't turn with the function (rule 14).
+
 ## Rules that must always hold
 1. Rotating my function only turns it. Each band keeps its energy within rounding, and no band
    leaks into another.
@@ -20,6 +25,8 @@
 11. When I add the package to my program as README.md says, or update to it, it's accepted as ready
     at the first try.
 12. No call panics, within the limits that README.md gives.
+13. A heading has length 1 and is at right angles to up, within rounding.
+14. Turning my function and my up axis together only turns the heading.
 
 ## Other rules
 - A band of zeros counts toward the highest band. So a sum has the higher of its operands' highest
@@ -30,6 +37,8 @@
 - Whatever the share, there's no direction once cancelling has left band 1 at about 1e-12 of what it
   was made from, or one product or several have left it at about 1e-10 of their operands' product.
   A product has none if one operand is nothing but such noise.
+- A heading's share is of all of band 1, and not just of its part across up. So no share rules out a
+  lean for being steep.
 - Two functions are equal if their weights are, though only one of them may have a direction.
 - A fit is refused if some function could be 10^8 times smaller at the samples than it is overall.
   It's also refused if bunched samples disagree so much that rounding could make up a thousandth of
