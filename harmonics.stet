@@ -274,6 +274,26 @@ pub fn Expansion.dominant_direction(self, min_share: F64 = 1e-9) -> Direction? {
   (lean / lean.max_abs_component()).normalize()
 }
 
+// The dominant direction as seen from above, which is a unit vector at right angles to `up`.
+// There's none if there's no dominant direction for that `min_share`, or if it's straight up or
+// down but for rounding.
+pub fn Expansion.heading(self, up: Direction, min_share: F64 = 1e-9) -> Direction? fails Problem {
+  require 0.0 <= min_share <= 1.0
+
+  vertical = unit(up)
+  dominant = try @dominant_direction(min_share)
+
+  // Subtracting the part along up would leave its rounding behind, and tilt a steep lean's heading.
+  level = vertical.cross(dominant).cross(vertical)
+
+  // What's left has to beat all of band 1's noise, since the level part of that is likelier to
+  // cancel by luck.
+  strength = lean_of(@weights).dot(dominant)
+  if noises.could_explain(lean_of(@noise), level * strength) { return none }
+
+  level.normalize()
+}
+
 spec fn Expansion.is_safe(self) -> Bool { are_within(@weights, safe_size) }
 
 spec fn Expansion.weight_or_0(self, i: Int) -> F64 { @weights.get(i) else 0.0 }
