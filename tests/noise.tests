@@ -2,7 +2,7 @@
 import harmonics { Direction, Expansion, Lobe }
 import math { pi, tau }
 import vectors { vec3 }
-import ./helpers { pattern, random_directions, random_expansion }
+import ./helpers { is_along, pattern, probes, random_directions, random_expansion }
 
 const axis = vec3(1.0, 2.0, 3.0)
 
@@ -143,6 +143,29 @@ test "no run of calls gives noise a direction" (
   expect noise.peaks().is_empty()
 }
 
+// The lean along up is real, and is anything from far weaker than the noise to far stronger.
+test "no run of calls gives noise a heading beside a lean along up" (
+  identity: Identity,
+  steps: Steps,
+  seed: u32,
+) {
+  (f, g) = (random_expansion(2, seed), random_expansion(2, Int(seed) + 1))
+  var noise = residue(identity, f, g)
+  for step in steps {
+    noise = after(noise, step, g) catch :too_large { return }
+  }
+
+  for up in probes(seed) {
+    for power in -2..=18 {
+      overhead = lamp(up).scaled(noise.energy().sqrt() * F64(10).powi(power)) catch :too_large {
+        break
+      }
+
+      expect overhead.plus(noise).heading(up, 0.0) is none
+    }
+  }
+}
+
 test "a product doesn't hide the error of a light that was swamped" {
   (bright, faint) =
     (random_expansion(2, 1).scaled(F64(10).powi(each(0..=20))), random_expansion(2, 2))
@@ -169,6 +192,17 @@ fn lamp(toward: Direction) -> Expansion { Expansion.from_lobe(:gaussian(3.0), to
 test "a faint light is still found after a bright one is taken away" (seed: Int) {
   bright = lamp(random_directions(1, seed)[0]).scaled(1e10)
   expect leans_along(bright.plus(lamp(axis)).minus(bright), axis, 1e-5)
+}
+
+test "the rounding of a bright light that's taken away only hides a steep lean's heading" (
+  seed: Int,
+) {
+  [up, other] = random_directions(2, seed) else panic("there are two")
+  toward = up.cross(other).normalize() else panic("random directions differ")
+  bright = lamp(other).scaled(1e8)
+  overhead = bright.plus(lamp(up)).minus(bright)
+  expect leans_along(overhead, up, 1e-7) and overhead.heading(up, 0.0) is none
+  expect is_along(bright.plus(lamp(up + toward * 0.01)).minus(bright).heading(up), toward, 1e-5)
 }
 
 test "taking away a constant leaves the lean, however large it was" {

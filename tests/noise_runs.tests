@@ -62,6 +62,14 @@ fn agree(f: Expansion, other: Expansion) -> Bool {
   lean.dot(vec3(x, y, z)) > 0.9 * x.hypot(y).hypot(z)
 }
 
+// The same for a heading, around the axis that the scenes' shade makes them lean along.
+fn headings_agree(f: Expansion, other: Expansion) -> Bool {
+  heading = f.heading(axis, 0.0) else return true
+  [y, z, x] = other.band(1) else panic("band 1 has three weights")
+  level = vec3(x, y, z) - axis * (axis.dot(vec3(x, y, z)) / axis.length_squared())
+  heading.dot(level) > 0.9 * level.x.hypot(level.y).hypot(level.z)
+}
+
 test "a direction that's given doesn't depend on how the calls rounded" (run: Run, seed: u32) {
   tilt = Quat.from_euler(:zyx, 0.4, 1.1, -2.0)
   untilt = Quat.from_euler(:xyz, 2.0, -1.1, -0.4)
@@ -80,7 +88,11 @@ test "a direction that's given doesn't depend on how the calls rounded" (run: Ru
     seen
   }) else panic("there are two")
 
-  for i, f in plain { expect agree(f, tilted[i].rotated(untilt)) }
+  for i, f in plain {
+    other = tilted[i].rotated(untilt)
+    expect agree(f, other)
+    expect headings_agree(f, other)
+  }
 }
 
 // None of these magnifies its own rounding, however long it runs.
@@ -112,6 +124,11 @@ test "a product still finds a faint lean after a loop that's stable" (
   var f = lobe_along(:gaussian(3.0), axis), before = f
   for round in 0..rounds { (f, before) = (after_round(kind, round, f, before), f) }
   expect f.dominant_direction() is not none and f.highest().direction is not none
+
+  // An up that's a thousandth of a radian from the lean still leaves it a heading.
+  lean = f.dominant_direction() else panic("it has one")
+  aside = lean.unit_perpendicular() else panic("the lean has a length of 1")
+  expect f.heading(lean + aside * 1e-3) is some(heading) and heading.dot(aside) < -0.999
 
   faint = f.filtered(band => if band == 1 { F64(0.1).powi(faintness) } else { 1.0 })
   product = faint.times(Expansion.constant(1.0))
