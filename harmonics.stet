@@ -20,6 +20,7 @@ import ./numeric/grid
 import ./numeric/layout { band_start, weight_count }
 import ./numeric/least_blur
 import ./numeric/least_squares { LeastSquares }
+import ./numeric/level
 import ./numeric/noise as noises
 import ./numeric/patterns { each_pattern }
 import ./numeric/peaks as summits
@@ -105,6 +106,7 @@ spec fn is_rotation(rotation: Quat<F64>) -> Bool {
 
 fn unit(direction: Direction) -> Direction fails Problem {
   claim succeeds == is_direction(direction)
+  claim if succeeds { level.is_unit(result) }
 
   if not direction.is_finite() { fail :not_finite }
   largest = direction.max_abs_component()
@@ -112,6 +114,8 @@ fn unit(direction: Direction) -> Direction fails Problem {
 
   // Dividing first keeps the squares in the length from overflowing or vanishing.
   moderate = direction / largest
+  proof level.dividing_by_largest(direction)
+  proof level.normalizing_moderate(moderate)
   moderate / moderate.length()
 }
 
@@ -265,10 +269,17 @@ pub fn Expansion.dominant_direction(self, min_share: F64 = 1e-9) -> Direction? {
   require 0.0 <= min_share <= 1.0
 
   claim if @highest_band == 0 or every weight in @band(1) { weight == 0.0 } { result is none }
+  claim if result is some(direction) { level.is_unit(direction) }
 
   lean = lean_of(@weights)
   if noises.could_explain(lean_of(@noise), lean) { return none }
+  prove lean.is_finite()
+  prove lean.x != 0.0 or lean.y != 0.0 or lean.z != 0.0
+  prove lean.max_abs_component() != 0.0
   if lean.x.hypot(lean.y).hypot(lean.z) <= min_share * @amplitude() { return none }
+
+  proof level.dividing_by_largest(lean)
+  proof level.normalizing_moderate(lean / lean.max_abs_component())
 
   // Dividing first keeps a faint lean's squares from vanishing.
   (lean / lean.max_abs_component()).normalize()
@@ -280,18 +291,27 @@ pub fn Expansion.dominant_direction(self, min_share: F64 = 1e-9) -> Direction? {
 pub fn Expansion.heading(self, up: Direction, min_share: F64 = 1e-9) -> Direction? fails Problem {
   require 0.0 <= min_share <= 1.0
 
+  claim succeeds == is_direction(up)
+  claim if succeeds and @dominant_direction(min_share) is none { result is none }
+
+  // It has length 1, and is at right angles to up.
+  claim if succeeds and result is some(heading) {
+    (heading.dot(heading) - 1.0).abs() <= 1e-14
+      and heading.dot(up / up.max_abs_component()).abs() <= 1e-13
+  }
+
   vertical = unit(up)
   dominant = try @dominant_direction(min_share)
+  ahead = try level.flattened(dominant, vertical)
 
-  // Subtracting the part along up would leave its rounding behind, and tilt a steep lean's heading.
-  level = vertical.cross(dominant).cross(vertical)
+  // The level part of band 1 has to beat all of that band's noise, since the level part of the
+  // noise is likelier to cancel by luck.
+  level_lean = ahead * lean_of(@weights).dot(ahead)
+  if noises.could_explain(lean_of(@noise), level_lean) { return none }
 
-  // What's left has to beat all of band 1's noise, since the level part of that is likelier to
-  // cancel by luck.
-  strength = lean_of(@weights).dot(dominant)
-  if noises.could_explain(lean_of(@noise), level * strength) { return none }
-
-  level.normalize()
+  proof level.dividing_by_largest(up)
+  proof level.level_at_any_length(ahead, up / up.max_abs_component())
+  ahead
 }
 
 spec fn Expansion.is_safe(self) -> Bool { are_within(@weights, safe_size) }

@@ -98,6 +98,8 @@ fn Operand.moved(self, without_share: F64) -> List<F64> {
 
 // An estimate that has overflowed to a NaN explains anything.
 pub fn could_explain(noise: Vec3<F64>, lean: Vec3<F64>) -> Bool {
+  claim if lean.x == 0.0 and lean.y == 0.0 and lean.z == 0.0 { result }
+
   not (size_of(lean) > size_of(noise))
 }
 
