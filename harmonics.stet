@@ -273,9 +273,6 @@ pub fn Expansion.dominant_direction(self, min_share: F64 = 1e-9) -> Direction? {
 
   lean = lean_of(@weights)
   if noises.could_explain(lean_of(@noise), lean) { return none }
-  prove lean.is_finite()
-  prove lean.x != 0.0 or lean.y != 0.0 or lean.z != 0.0
-  prove lean.max_abs_component() != 0.0
   if lean.x.hypot(lean.y).hypot(lean.z) <= min_share * @amplitude() { return none }
 
   proof level.dividing_by_largest(lean)

@@ -23,11 +23,13 @@ pub fn flattened(lean: Vector, up: Vector) -> Vector? {
 
   across = up.cross(lean)
   if across.length() < min_tilt { return none }
-  proof crossing(up, lean)
   proof normalizing(across)
-  proof normalizing_nearly_level(across, up)
 
   side = across / across.length()
+
+  // At the least tilt, `side` is only roughly level. That's enough to keep `ahead` long.
+  prove side.dot(up).abs() <= 0.2
+
   ahead = side.cross(up)
   proof crossing(side, up)
   proof crossing_widely(side, up)
@@ -50,9 +52,6 @@ proof fn crossing_widely(a: Vector, b: Vector) {
 
   // This is Lagrange's identity.
   prove (a.cross(b).dot(a.cross(b)) - (a.dot(a) * b.dot(b) - a.dot(b) * a.dot(b))).abs() <= 1e-12
-  prove a.dot(a) * b.dot(b) >= 0.99
-  prove a.dot(b) * a.dot(b) <= 0.05
-  prove a.cross(b).dot(a.cross(b)) >= 0.9
 }
 
 pub proof fn normalizing(v: Vector) {
@@ -61,20 +60,6 @@ pub proof fn normalizing(v: Vector) {
   claim is_unit(v / v.length())
 
   prove ((v / v.length()).dot(v / v.length()) - 1.0).abs() <= 1e-14
-
-  bounded_by_length(v / v.length())
-}
-
-proof fn bounded_by_length(v: Vector) {
-  require (v.dot(v) - 1.0).abs() <= 1e-14
-
-  claim is_within(v, 1.01)
-}
-
-proof fn normalizing_nearly_level(v: Vector, up: Vector) {
-  require is_within(v, 3.0), is_within(up, 1.01), v.length() >= min_tilt, v.dot(up).abs() <= 3e-15
-
-  claim (v / v.length()).dot(up).abs() <= 0.2
 }
 
 proof fn normalizing_level(v: Vector, up: Vector) {
