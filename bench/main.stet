@@ -30,6 +30,8 @@ fn time_all(band: Band) {
   axis = vec3(1.0, 2.0, 3.0)
   Console.print("band {band}")
   time("value_at", n => f.value_at(vec3(n, 2.0, 3.0)))
+  time("dominant", n => f.dominant_direction(if n < 1.0 { 0.0 } else { 1e-9 })?.x else 0.0)
+  time("heading", n => f.heading(vec3(n, 2.0, 3.0))?.x else 0.0)
   time("plus", _ => f.plus(f).mean())
   time("blurred", _ => f.blurred(:gaussian(50.0)).mean())
   time("from_lobe", _ => Expansion.from_lobe(:cone(0.3), axis, band).lost_energy)

@@ -47,6 +47,22 @@ fn check_noise() {
   if product.times(g).dominant_direction() is none { panic("a real lean was taken for noise") }
 }
 
+// These calls take about a millisecond in all, and a pass over the weights for each would take many
+// seconds.
+fn check_heading() {
+  beam = Expansion.from_lobe(:gaussian(1e4), vec3(3.0, 4.0, 12.0), 2200).kept
+  frames = [beam, beam.scaled(2.0)]
+  start = Clock.monotonic()
+  var worst = 0.0
+  for i in 0..20_000 {
+    heading = frames[i % 2].heading(vec3(0.0, 0.0, F64(i + 1))) else panic("a beam has a heading")
+    worst = max(worst, (heading - vec3(0.6, 0.8, 0.0)).length())
+  }
+
+  if Clock.monotonic() - start > 2s { panic("a heading is slow in high bands") }
+  check("a heading", worst, 1e-15)
+}
+
 fn check_fit() {
   f = noise(30, 1)
   var rng = random.new(2)
@@ -63,5 +79,6 @@ fn main() {
   check_lobe()
   check_blur()
   check_noise()
+  check_heading()
   check_fit()
 }
