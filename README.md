@@ -41,7 +41,7 @@ demo/main.stet is a longer example that draws its skies in the terminal. Build i
 | Drop bands | `truncated(limit)` |
 | Cure ringing | `cured(floor = 0.0)`, which gives the `expansion`, the `sharpness` and the `difference_energy` |
 | Integrate | `integral()`, `mean()`, `dot(other)`, `energy()`, `band_energy(band)` |
-| Read | `value_at(direction)`, `dominant_direction()`, `band(band)`, `weights`, `highest_band` |
+| Read | `value_at(direction)`, `dominant_direction()`, `heading(up)`, `band(band)`, `weights`, `highest_band` |
 | Find highs and lows | `highest()`, `lowest()`, `peaks(at_least = none)`, which each give a `value` and a `direction` |
 
 - A lobe is `:point`, `:cone(radians)`, `:cosine(power)`, `:cardioid(power)` or `:gaussian(sharpness)`, and lobe.stet gives their formulas.
@@ -49,6 +49,23 @@ demo/main.stet is a longer example that draws its skies in the terminal. Build i
 - The dominant direction is the one that the function leans toward, which isn't always its peak. A balanced function has none, and nor has one whose lean could be rounding error.
 - A direction is a vector of any length but 0. Bad data, such as a NaN or too few samples, fails with a `Problem`. A band or a `min_share` that's out of range is the caller's bug, and panics.
 - The weight for band l and order m is at index l² + l + m. The patterns are orthonormal and have no Condon–Shortley sign, so band 1 is y, z and x, each times √(3/4π). That's the order and the signs of ambisonics' ACN. Some graphics code negates the odd orders.
+
+## Headings
+```stet
+import vectors { vec3 }
+import you/harmonics { Expansion }
+
+fn main() {
+  talker = Expansion.from_lobe(:point, vec3(3.0, 4.0, 12.0), 2).kept
+  if talker.heading(vec3(0.0, 0.0, 1.0)) is some(ahead) {  // It's (0.6, 0.8, 0).
+    Console.print("pan to {ahead.y.atan2(ahead.x).to_degrees().to_fixed(0)} degrees")  // 53
+  }
+}
+```
+
+**`heading(up, min_share = 1e-9)`** is the dominant direction as seen from above: its part along `up` is taken away, and what's left is scaled to length 1. Reversing `up` gives the same heading.
+- There's none if `dominant_direction(min_share)` gives none. The share is of the whole lean, so a high sun still has a heading.
+- There's also none if the function leans straight up or down, or so nearly that what's left could be rounding. For a new lobe that's within about 1e-11 radians, and it's more after products or cancelling. A heading that's right at that limit may come and go as you turn the function.
 
 ## Highs, lows and ringing
 ```stet
@@ -103,6 +120,8 @@ Only time and memory limit the number of bands. These times are from bench/main.
 | `times` | 3 µs | 0.4 ms | 0.9 s | | L⁴, and 100 s at 400 |
 | `fit` | 4 µs | 6 ms | | | L⁴ × samples, and 19 s at 64 |
 
+`dominant_direction` takes about 30 ns and `heading` about 60 ns, however many bands there are. Both take a pass over the weights if a function leans but is so faint that its energy is under 1e-280.
+
 The searches depend on the function's shape. These times are for random weights, and then for a `:point`, which has a level ring for every two bands. The slowest shapes that were tried are fourth powers, which are flat along winding curves. At band 32 those took up to a second, and up to 3 s when they were very slightly tilted.
 
 | Highest band, L | 2 | 16 | 32 | 128 | Grows as |
@@ -127,6 +146,7 @@ A function takes 16 bytes for each weight. `fit_map` makes a second pass if it l
 - `plus`, `minus` and `scaled` do just that to each weight.
 - Adding, subtracting, scaling, rotating and blurring never lower the highest band.
 - A function whose band 1 is missing or all zeros has no dominant direction.
+- A heading has length 1 and is at right angles to up, each to within 1e-13. A function that has no dominant direction for the same share has no heading.
 - `cured` gives either the function itself, with an energy of 0, or exactly what `blurred` gives at the sharpness that it reports, with the energy of their difference. So it keeps the integral exactly, and the highest band.
 - `peaks` lists nothing below `at_least`.
 - A function that's all zeros above band 0 has its mean as its highest and lowest values, with no direction and no peaks.
@@ -136,6 +156,7 @@ A function takes 16 bytes for each weight. `fit_map` makes a second pass if it l
 | Call | It's proved to | Only tested |
 |-|-|-|
 | `value_at` | succeed just when the direction is finite and isn't 0 | |
+| `heading` | succeed just when up is finite and isn't 0 | That it then gives a heading, unless the lean is missing or vertical |
 | `from_weights` | succeed just for whole bands whose energy is finite, as it is for any weights up to 10²⁰ | Larger weights |
 | `constant`, `plus`, `minus`, `scaled`, `filtered` | succeed if no weight, value, factor or gain is beyond a billion | Larger numbers |
 | `blurred` | refuse a lobe that's out of range, and otherwise succeed if no weight or gain is beyond a billion | Which lobes are in range, and that their gains are from -1 to 1 |
@@ -159,10 +180,12 @@ The rest of the arithmetic is compared with textbook formulas, numerical integra
 - A blur strengthens no band beyond rounding, which was tried in every band up to 2200.
 - A fit is the closest to its samples, and one that rounding would decide is refused.
 - No direction beats `highest` or `lowest`, even on a level or nearly level ridge. Each peak is real, is listed once and in order, and turns with its function, and no clear one is missed. A cure reaches its floor, and a thousandth more sharpness wouldn't. Those were compared with known answers, samples and plain climbs, up to band 64.
+- A heading points the way that the function leans, is the same if up is reversed, and turns with the function and up. Rounding doesn't give one to a function that leans straight up or down.
 - The dominant direction is right, and rounding doesn't give a function one. Each weight carries an estimate of its rounding error, so that also holds when large functions cancel, at once or in stages, when the bands that hid the noise are dropped, and when a fit or a run of products magnifies it. Thousands of steps of a running mean or a wave don't lose a real direction, and nor do hundreds of products that track or sharpen a beam.
 
 That estimate isn't a bound, and it has these limits:
 - **It can miss noise, rarely.** It's made of errors that look random and are far too large, and those can cancel by luck, as they did once in 20 million tries. It also falls behind an error in a function's scale after some 35 squarings in a row, since it can't tell whether you normalized them.
 - **It can outgrow a real lean in a long loop.** That happens if the loop is chaotic, or is only kept stable by numbers that you read from the function, since those carry no estimate. Normalizing did no harm in the loops that were tried. But a loop that multiplies by a lobe and subtracts `Expansion.constant(f.mean())` can lose its direction after a few hundred rounds. Subtract `f.truncated(0).kept` instead, or start the estimate again with `Expansion.from_weights(f.weights)`.
+- **A heading shares those limits,** and a steep lean's is the first to be hidden.
 - **The searches share those limits.** Once the estimate has outgrown a function, its extremes have the right values but no direction, and it has no peaks. When it's a thousand times a dip, `cured` takes that dip for rounding. And since `cured` leaves less room for luck, it mistook rounding for a real dip or a low mean in about 1 of 4,000 tries, where constants or slopes had cancelled to nothing.
 - **It starts with the numbers that you give.** `from_weights` takes its weights to be right to their last few digits, so a function that's saved and loaded forgets its error.
