@@ -3,8 +3,9 @@
 ## Open question
 - What's the heading of a function that leans straight up or down? The ticket that asked for
   headings doesn't say. Nothing is left to scale to length 1, so for now there's none. Nor is there
-  one if what's left could be rounding, since that wouldn't turn with the function (rule 14). A heading
-  that's right at that limit, about 1e-11 radians from up, can still come and go as it's turned.
+  one if what's left could be rounding, since that wouldn't turn with the function (rule 14).
+  A heading that's right at that limit, about 1e-11 radians from up for a new lobe, can still come
+  and go as it's turned.
 
 ## Rules that must always hold
 1. Rotating my function only turns it. Each band keeps its energy within rounding, and no band
