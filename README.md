@@ -133,17 +133,19 @@ The searches depend on the function's shape. These times are for random weights,
 A function takes 16 bytes for each weight. `fit_map` makes a second pass if it loses under a millionth of the energy, and its rows² only shows in a tall, narrow map: a pass over 20,000 rows takes a second.
 
 ## What's proved
+The proofs say what a call keeps, and when it's refused. Beyond what's listed here, they don't say that its answer is right, or that it finishes. So it's only tested that a rotation turns by the right amount, that a product has the right values, that a lost energy is the right size, that a direction points the right way, that `peaks` misses none and that a cure reaches its floor.
+
 **For every function and call:**
-- No function has a NaN or an infinity among its weights, or as its energy. That's a claim on the type, so it covers calls that are added later. It holds because each new function's energy is checked on every call, and a finite energy is proved to need finite weights.
+- No function has a NaN or an infinity among its weights, or as its energy. Each new function's energy is checked on every call, and a finite energy is proved to need finite weights.
 - No call panics, if its band and `min_share` are in range and memory lasts. `stet add` proves that again on your machine, and test/add.sh tests that it does so at the first try.
 
 **Of the calls that give a result:**
 - `rotated` and `rotated_about` never mix bands: each band of the result depends only on that band and the rotation.
 - A full product's highest band is the sum of its operands' highest bands.
 - `truncated` and `times_up_to` drop only the bands above the limit, and leave the other weights as they were. They work out the lost energy from exactly the weights that they dropped.
-- No lost energy is negative, which for a lobe or a map is checked on every call. None is a NaN either, though for a Gaussian lobe that's only tested.
+- No lost energy is negative or a NaN. A lobe's or a map's is checked on every call, and raised to 0 if it's below. That a Gaussian lobe's isn't a NaN is only tested.
 - `blurred` keeps the integral exactly.
-- `plus`, `minus` and `scaled` do just that to each weight.
+- `plus`, `minus` and `scaled` add, subtract or scale each weight, and do nothing else to it.
 - Adding, subtracting, scaling, rotating and blurring never lower the highest band.
 - A function whose band 1 is missing or all zeros has no dominant direction.
 - A heading has length 1 and is at right angles to up, each to within 1e-13. A function that has no dominant direction for the same share has no heading.
@@ -151,25 +153,24 @@ A function takes 16 bytes for each weight. `fit_map` makes a second pass if it l
 - `peaks` lists nothing below `at_least`.
 - A function that's all zeros above band 0 has its mean as its highest and lowest values, with no direction and no peaks.
 
-**Which calls give a result.** Proofs about rounding can't reach the top of an F64's range, or follow a sine, so this is where they stop.
+**When a call is refused.** The limits of a billion and 10²⁰ are only where the proofs stop, and larger numbers are accepted too.
 
 | Call | It's proved to | Only tested |
 |-|-|-|
 | `value_at` | succeed just when the direction is finite and isn't 0 | |
 | `heading` | succeed just when up is finite and isn't 0 | That it then gives a heading, unless the lean is missing or vertical |
 | `from_weights` | succeed just for whole bands whose energy is finite, as it is for any weights up to 10²⁰ | Larger weights |
-| `constant`, `plus`, `minus`, `scaled`, `filtered` | succeed if no weight, value, factor or gain is beyond a billion | Larger numbers |
+| `constant`, `plus`, `minus`, `scaled` | succeed if no weight, value or factor is beyond a billion | Larger numbers |
+| `filtered` | apply your gains without refusing, if no weight or gain is beyond a billion | Larger numbers, and getting the gains from your closure |
 | `blurred` | refuse a lobe that's out of range, and otherwise succeed if no weight or gain is beyond a billion | Which lobes are in range, and that their gains are from -1 to 1 |
 | `convolved`, `from_lobe` | refuse a bad lobe or axis, and otherwise only what `blurred` or `scaled` would, or patterns whose energy isn't finite | That any good lobe is accepted |
 | `times`, `times_up_to` | refuse only a product whose energy comes out infinite or NaN | That this takes a real overflow |
-| `rotated` | refuse what isn't a rotation, and otherwise only a result whose energy comes out infinite or NaN | The same |
-| `fit_map` | refuse a damaged or too coarse map, and otherwise only an energy that comes out infinite or NaN | The same |
+| `rotated` | refuse a quaternion that's 0 or isn't finite, and otherwise only a result whose energy comes out infinite or NaN | That this takes a real overflow |
+| `fit_map` | refuse a damaged or too coarse map, and otherwise only an energy that comes out infinite or NaN | That this takes a real overflow |
 | `rotated_about` | refuse a bad axis or angle, and otherwise only what `rotated` would | That any other axis and angle make a rotation |
 | `fit` | refuse a bad sample or smoothing, and too few samples. Any other refusal is `:underdetermined` or `:too_large` | That good samples are accepted, and bunched ones refused |
-| `peaks` | succeed just when `at_least` is finite or left out | That its search ends, as for `highest` and `lowest` |
-| `cured` | refuse a floor that isn't finite, or is above the mean by more than the estimated rounding, and otherwise only what its blur or that blur's difference would | That estimate, that the blur is accepted, and that its search ends |
-
-For `filtered`, that's only proved for the closures that this package passes it, but the step after calling yours is proved to succeed for any such gains.
+| `peaks` | succeed just when `at_least` is finite or left out | |
+| `cured` | refuse a floor that isn't finite, or is above the mean by more than the estimated rounding, and otherwise only what its blur or that blur's difference would | That estimate, and that the blur is accepted |
 
 ## What's only tested
 The rest of the arithmetic is compared with textbook formulas, numerical integration and values from mpmath and SymPy.
