@@ -67,6 +67,8 @@ It was all run through a caller that isn't committed, and the two bugs also as p
 - **Searches:** lobes, powers and products up to band 32 against samples, and flat-sided lobes up to
   band 128 for time, which was under 3 s. Some 26,000 symmetric functions, full of ties, were
   compared with their turned copies. Their extremes all agreed, and their peaks in all but 57.
+  The 19 of those up to band 8 were looked at: one led to bug 2, and the rest were very flat tops,
+  flat tops near level ridges, or a tiny ring.
 - **Cures:** 28,000, with floors from just above the lowest value to just below the mean. Each
   reached its floor, was the least blur, and needed no second cure.
 - **The rest:** fits of up to 3 million repeated samples, very tall and very wide maps, each lobe at
