@@ -73,3 +73,84 @@ It was all run through a caller that isn't committed, and the two bugs also as p
   reached its floor, was the least blur, and needed no second cure.
 - **The rest:** fits of up to 3 million repeated samples, very tall and very wide maps, each lobe at
   the ends of its range, rotations near gimbal lock, and test/add.sh.
+
+## 2027-01-09, at 3807bcc
+A second review of the same code, which looked where the first didn't. It found two more bugs. In
+both, a clear direction or peak is left out without warning, though the weights are right.
+
+### Bugs
+**1. A tracker loses its talker for good once the talker moves.**
+```stet
+var belief = Expansion.constant(1.0)
+for round in 1..=200 {
+  talker = vec3(if round <= 20 { 1.0 } else { -1.0 }, 0.0, 0.0)
+  heard = Expansion.from_lobe(:gaussian(2.0), talker, 20).kept
+  belief = belief.blurred(:gaussian(100.0)).times_up_to(heard, 20).kept
+  belief = belief.scaled(1.0 / belief.integral())
+}
+belief.heading(vec3(0.0, 0.0, 1.0))
+```
+- **Right:** (-1, 0, 0). The belief is one beam of height 2.41, with a mean of 0.08. Its weights
+  settle to within 3e-16 of those of a tracker whose talker was always there, and that one has the
+  heading. README.md says that "hundreds of products that track or sharpen a beam" don't lose a real
+  direction, and that normalizing did no harm. It and NOTES.md allow for a long loop, but this one
+  isn't chaotic, only reads a number to normalize, and fails 7 rounds after the move.
+- **Got:** none, in every round from 27 to 3,000, where the run was stopped. There's also no dominant
+  direction at a share of 0, no direction from `highest()`, and no peaks. A camera would stay
+  pointed at the first talker.
+- At band 24, after 3,000 rounds, `cured(0.05)` also returns the belief unchanged, though its lowest
+  value is 0. The other tracker's is blurred with a sharpness of 0.46.
+- With other sharpnesses, a move of 135 degrees does it at band 24, and one of 90 at band 32. At band
+  16, with 40 talkers at random bearings for 60 rounds each, 32 of them ended with no heading. It
+  wasn't seen at band 12 or below.
+
+**2. A fit to the sky above the horizon has no peak at the sun.**
+```stet
+sun = vec3(0.6, 0.0, 0.8)
+samples = List.filled_by(1000, i => {
+  (z, angle) = ((F64(i) + 0.5) / 1000.0, F64(i) * pi * (3.0 - F64(5).sqrt()))
+  radius = (1.0 - z * z).sqrt()
+  direction = vec3(radius * angle.cos(), radius * angle.sin(), z)
+  Sample { direction, value: (100.0 * (20.0 * (direction.dot(sun) - 1.0)).exp()).round() / 100.0 }
+})
+harmonics.fit(samples, 11).expansion.peaks()
+```
+- **Right:** a list that has a peak of 0.993888 at (0.600399, 0.000147, 0.799701). The fit is
+  accepted, with an `rms_error` of 0.0018. That peak falls by 0.45 all round a circle of a quarter of
+  a radian, which is 300,000 billionths of the gap. Fitting the samples in reverse order moves its
+  value by 2e-13. README.md says that no clear peak is missed, and that rounding is about 1e-10 of a
+  new function's variation.
+- **Got:** only a peak of 281.7 below the horizon, where there are no samples. After
+  `from_weights(f.weights)` there are 23 peaks, and the sun is one.
+- At band 10 the sun is listed, but the function's highest peak isn't. A smoothing of 1e-10 brought
+  the sun back.
+- A very slight smoothing does the same. Take 36 even samples of exp(4(cos t - 1)) round the equator,
+  up to band 1. The fit is a plain slope along x. With a smoothing of 1e-12 it has no peak, and with
+  1e-13 it has no heading, though its weights agree to 9 digits with those for 1e-10, which has both.
+
+### For the owner to decide
+- **A tilted ring of sensors gets a made-up direction.** Take 12 even samples of 1 + cos t, to two
+  places, on the ring (2, 1, -2)/3 cos t + (-2, 2, -1)/3 sin t, from t = 0.1. With exact directions, a
+  fit up to band 1 is refused. With directions to six places it's accepted, with an `rms_error` of
+  0.002, a highest value of 5,203, and a dominant direction along the ring's axis. That's within
+  NOTES.md's limit of 10^8, but it's hard to square with rule 5.
+- **A sum of millions of frames now and then gets a direction from rounding.** Add up copies of
+  `:cardioid(1.0)` along (1, 2, 3), up to band 1. With 4,221,227 of them, the sum has a heading around
+  that same axis, and still has a dominant direction once that multiple is subtracted. Within 10
+  million copies, 6 of 200 random axes had such a heading for a while. README.md names rare luck, but
+  doesn't say that a long sum makes it likelier.
+- **A light in a map's top row counts for 13% less than its cells' area.** A map of 64 by 128 with
+  ones in only that row has 0.873 of that cap's integral. That's fair if each value is only for its
+  cell's middle, as `fit_map` says, but it dims a small sun at the zenith of a panorama.
+
+### What was tried, and held
+It was all run through a caller that isn't committed, and the two bugs also as plain tests.
+- **Searches:** `highest` for points and Gaussians along the axes and diagonals, in 20 bands up to
+  256. The peaks of 6,000 tilted functions that are the same all round an axis, up to band 23, which
+  were all at its ends.
+- **Time:** powers up to the 32nd, and Gaussians up to band 64, alone, in pairs and rounded to F32.
+  No search took a second. Squares, fourth powers and plains up to band 64 were cured to floors just
+  above 0, each within the tolerance and in under 6 s.
+- **Products** of unequal bands, such as 1000 by 1 and 300 by 40, had the right values to 1e-14.
+- **Long runs:** 10 million turns about a tilted up, and 20 million steps of a decaying sum, gave no
+  vertical lean a heading. test/add.sh passes.
