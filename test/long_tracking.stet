@@ -1,27 +1,31 @@
-// Runs a tracker for thousands of rounds after its talker has crossed the room.
+// Runs trackers for thousands of rounds, while their talkers move.
 import harmonics { Direction, Expansion }
+import random
 import vectors { vec3 }
 import ./support/checks { check }
 
 const up = vec3(0.0, 0.0, 1.0)
 const far_side = vec3(-1.0, 0.0, 0.0)
 
-fn after_round(belief: Expansion, round: Int, band: Int) -> Expansion {
-  talker = if round <= 20 { -far_side } else { far_side }
+fn crossing(round: Int) -> Direction {
+  if round <= 20 { -far_side } else { far_side }
+}
+
+fn after_round(belief: Expansion, talker: Direction, band: Int) -> Expansion {
   heard = Expansion.from_lobe(:gaussian(2.0), talker, band).kept
   product = belief.blurred(:gaussian(100.0)).times_up_to(heard, band).kept
   product.scaled(1.0 / product.integral())
 }
 
-fn miss(found: Direction?) -> F64 {
+fn miss(found: Direction?, talker: Direction = far_side) -> F64 {
   direction = found else panic("the talker was lost")
-  (direction - far_side).length()
+  (direction - talker).length()
 }
 
 fn check_directions() {
   var belief = Expansion.constant(1.0), worst = 0.0
   for round in 1..=3000 {
-    belief = after_round(belief, round, 20)
+    belief = after_round(belief, crossing(round), 20)
     if round >= 40 {
       worst = max(worst, max(miss(belief.heading(up)), miss(belief.dominant_direction())))
     }
@@ -40,12 +44,36 @@ fn check_directions() {
 
 fn check_cure() {
   var belief = Expansion.constant(1.0)
-  for round in 1..=3000 { belief = after_round(belief, round, 24) }
+  for round in 1..=3000 { belief = after_round(belief, crossing(round), 24) }
   sharpness = belief.cured(0.05).sharpness else panic("it needed a cure")
   check("a cure's sharpness", sharpness - 0.45985, 0.00025)
+}
+
+// Each long stay follows some short ones, which leave no time to settle. Half of the moves are
+// right across the room.
+fn check_moves(band: Int) {
+  var rng = random.new(band), belief = Expansion.constant(1.0), talker = far_side, worst = 0.0
+  for move in 1..=60 {
+    anywhere = vec3(rng.normal(), rng.normal(), rng.normal())
+    talker = if rng.below(2) == 0 { -talker } else { anywhere / anywhere.length() }
+    is_long = move % 4 == 0
+    for _ in 0..if is_long { 60 } else { 1 + rng.below(20) } {
+      belief = after_round(belief, talker, band)
+    }
+
+    if is_long {
+      [peak] = belief.peaks(at_least: 1.0) else panic("it should have one main peak")
+      for found in [belief.dominant_direction(), belief.highest().direction, peak.direction] {
+        worst = max(worst, miss(found, talker))
+      }
+    }
+  }
+
+  check("the worst direction after a move, in band {band}", worst, 1e-2)
 }
 
 fn main() {
   check_directions()
   check_cure()
+  for band in [16, 20, 28] { check_moves(band) }
 }

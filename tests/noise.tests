@@ -104,6 +104,7 @@ type Step =
   | unturn
   | drop_up_to(Limit)
   | cure
+  | normalize
 
 type Limit = Int where 0 <= it <= 3
 type Steps = List<Step> where it.size <= 10
@@ -119,6 +120,7 @@ fn after(f: Expansion, step: Step, other: Expansion) -> Expansion {
     :multiply => f.times_up_to(other, 3).kept
     :add_itself => f.plus(f)
     :cure => f.cured().expansion
+    :normalize => if f.integral().abs() < 1e-300 { f } else { f.scaled(1.0 / f.integral()) }
     :sharpen => f.minus(f.blurred(:gaussian(2.0)))
     :unturn => f.minus(f.rotated_about(vec3(0.0, 0.0, 1.0), pi))
   }
