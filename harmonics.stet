@@ -21,7 +21,7 @@ import ./numeric/layout { band_start, weight_count }
 import ./numeric/least_blur
 import ./numeric/least_squares { LeastSquares }
 import ./numeric/level
-import ./numeric/noise as noises
+import ./numeric/noise as noises { Origin }
 import ./numeric/patterns { each_pattern }
 import ./numeric/peaks as summits
 import ./numeric/product
@@ -43,6 +43,7 @@ pub type Expansion {
   pub readonly weights: List<F64>,
   total_energy: F64,
   noise: List<F64>,  // Stands for each weight's rounding error, as numeric/noise.stet explains.
+  origin: Origin,
 } where weights.size == weight_count(highest_band), noise.size == weights.size
   // No NaN or infinity ever gets in. A call that would overflow fails with `:too_large`.
   claim are_finite(@weights)
@@ -67,8 +68,12 @@ const safe_size = 1e9
 const faint_share = 1e-6
 
 // Every result that could overflow is made here. `noise` is its error before it was rounded.
-fn checked(highest_band: Band, take weights: List<F64>, take noise: List<F64>) -> Expansion
-    fails Problem {
+fn checked(
+  highest_band: Band,
+  take weights: List<F64>,
+  take noise: List<F64>,
+  origin: Origin = :other,
+) -> Expansion fails Problem {
   require weights.size == weight_count(highest_band), noise.size == weights.size
 
   claim if energy_of(old weights).is_finite() { succeeds } else { fails :too_large }
@@ -80,7 +85,7 @@ fn checked(highest_band: Band, take weights: List<F64>, take noise: List<F64>) -
   total_energy = energy_of(weights)
   if not total_energy.is_finite() { fail :too_large }
   noises.add_rounding(edit noise, highest_band, weights)
-  Expansion { highest_band, weights, total_energy, noise }
+  Expansion { highest_band, weights, total_energy, noise, origin }
 }
 
 // Band 1, as a vector.
@@ -368,6 +373,8 @@ fn Expansion.plus_multiple(self, other: Expansion, factor: F64) -> Expansion fai
   checked(highest_band, weights, noise)
 }
 
+// Scaling a product to an integral, a mean or an energy of 1 is taken as normalizing it. That
+// removes any error in its scale, so do it in each round of a tracker.
 pub fn Expansion.scaled(self, factor: F64) -> Expansion fails Problem {
   claim if succeeds { result.highest_band == @highest_band }
   claim if succeeds {
@@ -378,12 +385,34 @@ pub fn Expansion.scaled(self, factor: F64) -> Expansion fails Problem {
   claim if @is_safe() and factor.abs() <= safe_size { succeeds }
 
   check_finite(factor)
-  checked(
-    @highest_band,
-    @weights.map(weight => weight * factor),
-    @noise.map(error => error * factor),
-  )
+  weights = @weights.map(weight => weight * factor)
+  var noise = @noise.map(error => error * factor), origin = @origin
+  if @scale_error_removed_by(factor) is some(share) {
+    for i, weight in weights { noise[i] -= share * weight }
+    origin = :normalized
+  }
+
+  checked(@highest_band, weights, noise, origin)
 }
+
+// A factor that normalizes was read from the function, so it shares the error in its scale, and
+// takes that away. Any other factor gives none.
+fn Expansion.scale_error_removed_by(self, factor: F64) -> F64? {
+  if not @is_product() { return none }
+  if is_1(@integral() * factor) or is_1(@mean() * factor) { return @noise[0] / @weights[0] }
+  if not is_1(@amplitude() * factor) { return none }
+
+  // An energy doesn't fix the sign, so rounding mustn't have been able to flip that.
+  share = @as_operand().scale_error()
+  if noises.could_flip_sign(share) { none } else { share }
+}
+
+fn is_1(number: F64) -> Bool { (number - 1.0).abs() <= value_rounding }
+
+// A filter may have taken a product's integral away.
+fn Expansion.is_product(self) -> Bool { @origin != :other and @weights[0] != 0.0 }
+
+fn Expansion.has_integral(self) -> Bool { @is_product() or @weights[0].abs() > @noise[0].abs() }
 
 // The full product, which is exact apart from rounding.
 pub fn Expansion.times(self, other: Expansion) -> Expansion fails Problem {
@@ -396,7 +425,8 @@ pub fn Expansion.times(self, other: Expansion) -> Expansion fails Problem {
 
   weights = product.multiply(@highest_band, @weights, other.highest_band, other.weights)
   noise = noises.of_product(@as_operand(), other.as_operand(), weights)
-  checked(@highest_band + other.highest_band, weights, noise)
+  origin: Origin = if @has_integral() and other.has_integral() { :product } else { :other }
+  checked(@highest_band + other.highest_band, weights, noise, origin)
 }
 
 fn Expansion.as_operand(self) -> noises.Operand {
@@ -447,6 +477,7 @@ pub fn Expansion.rotated(self, rotation: Quat<F64>) -> Expansion fails Problem {
     @highest_band,
     turned(@highest_band, @weights, turns),
     turned(@highest_band, @noise, turns),
+    @origin,
   )
 }
 
@@ -555,7 +586,7 @@ fn Expansion.with_gains(self, gains: [F64], are_rough: Bool) -> Expansion fails 
   }
 
   if are_rough { noises.add_rounding(edit noise, @highest_band, @weights) }
-  checked(@highest_band, weights, noise)
+  checked(@highest_band, weights, noise, @origin)
 }
 
 // Drops the bands above `limit`, if there are any.
@@ -574,8 +605,9 @@ pub fn Expansion.truncated(self, limit: Band) -> Truncated {
   // At the very top of the range, adding up fewer squares in another order can round to infinity.
   low_energy = energy_of(low)
   total_energy = if low_energy.is_finite() { low_energy } else { @total_energy }
+  noise = copy @noise[..count]
   Truncated {
-    kept: Expansion { highest_band, weights: copy low, total_energy, noise: copy @noise[..count] },
+    kept: Expansion { highest_band, weights: copy low, total_energy, noise, origin: @origin },
     lost_energy: @energy_of_part(@weights[count..]),
   }
 }

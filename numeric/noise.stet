@@ -25,6 +25,16 @@ const other_share = 1e-10
 // See `of_product`. Real errors stay under this until a function has been squared some 35 times.
 const max_doubled_share = 1e-5
 
+// A real error is likely to be under this share of a product's noise, or of a new function's.
+const likely_share = 1e-3
+
+// How a function was made, if it has since only been turned, filtered, truncated or scaled.
+//
+// A `:product` is of functions whose integrals were more than rounding. It's taken to have one too,
+// even when its noise is larger, as a tracker's is while it swings. So it can be `:normalized`,
+// where what's left after cancelling can't, since that may really be nothing at all.
+pub type Origin = product | normalized | other
+
 pub fn zero(highest_band: Band) -> List<F64> {
   claim result.size == weight_count(highest_band)
 
@@ -81,7 +91,7 @@ pub data Operand { highest_band: Band, weights: [F64], noise: [F64], amplitude: 
   where weights.size == weight_count(highest_band), noise.size == weights.size
 
 // How much of the noise is just a multiple of the function itself.
-fn Operand.scale_error(self) -> F64 {
+pub fn Operand.scale_error(self) -> F64 {
   if @amplitude == 0.0 { return 0.0 }
 
   // Dividing first keeps a faint function's squares from vanishing.
@@ -89,6 +99,8 @@ fn Operand.scale_error(self) -> F64 {
   for i, weight in @weights { total += weight / @amplitude * @noise[i] }
   total / @amplitude
 }
+
+pub fn could_flip_sign(scale_error: F64) -> Bool { not (likely_share * scale_error.abs() < 1.0) }
 
 fn Operand.moved(self, without_share: F64) -> List<F64> {
   claim result.size == @weights.size
@@ -105,7 +117,7 @@ pub fn could_explain(noise: Vec3<F64>, lean: Vec3<F64>) -> Bool {
 
 // How wrong a function's values may really be. This leaves far less room for luck than the noise
 // does, and for a new function it's some 1,000 roundings.
-pub fn likely_error(noise: [F64]) -> F64 { 1e-3 * typical_value(noise) }
+pub fn likely_error(noise: [F64]) -> F64 { likely_share * typical_value(noise) }
 
 // Whether every band but the constant one could be noise.
 pub fn could_explain_variation(noise: [F64], highest_band: Band, weights: [F64]) -> Bool {
