@@ -45,7 +45,7 @@ pub fn Expansion.peaks(self, at_least: F64? = none) -> List<Peak> fails Problem 
   if @is_constant_but_for_rounding() { return [] }
 
   // An error in the mean moves no peak.
-  doubt = max(typical_value(@noise[1..]), value_rounding * @mean().abs())
+  doubt = max(@trim().doubt(typical_value(@noise[1..])), value_rounding * @mean().abs())
   found = summits.of(terrain, doubt / terrain.scale).map(top => {
     Peak { value: @mean() + terrain.scale * top.height, direction: top.direction }
   })
@@ -70,6 +70,6 @@ fn Expansion.extreme_of(self, sought: Terrain?) -> Extreme {
 }
 
 fn Expansion.is_constant_but_for_rounding(self) -> Bool {
-  noises.could_explain_variation(@noise, @highest_band, @weights)
+  noises.could_explain_variation(@noise, @highest_band, @weights, @trim())
     or typical_value(@weights[1..]) < value_rounding * @mean().abs()
 }

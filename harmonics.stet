@@ -240,6 +240,10 @@ pub fn Expansion.energy(self) -> F64 { @total_energy }
 
 fn Expansion.amplitude(self) -> F64 { amplitude_of(@weights, @total_energy) }
 
+fn Expansion.trim(self) -> noises.Trim {
+  if @origin == :normalized { noises.Trim.for_amplitude(@amplitude()) } else { noises.no_trim }
+}
+
 // The energy of some of the weights. They may be added up in another order than the whole was, and
 // that mustn't round them above it, or to infinity.
 fn Expansion.energy_of_part(self, part: [F64]) -> F64 { min(energy_of(part), @total_energy) }
@@ -277,7 +281,7 @@ pub fn Expansion.dominant_direction(self, min_share: F64 = 1e-9) -> Direction? {
   claim if result is some(direction) { level.is_unit(direction) }
 
   lean = lean_of(@weights)
-  if noises.could_explain(lean_of(@noise), lean) { return none }
+  if noises.could_explain(lean_of(@noise), lean, @trim()) { return none }
   if lean.x.hypot(lean.y).hypot(lean.z) <= min_share * @amplitude() { return none }
 
   proof level.dividing_by_largest(lean)
@@ -309,7 +313,7 @@ pub fn Expansion.heading(self, up: Direction, min_share: F64 = 1e-9) -> Directio
   // The level part of band 1 has to beat all of that band's noise, since the level part of the
   // noise is likelier to cancel by luck.
   level_lean = ahead * lean_of(@weights).dot(ahead)
-  if noises.could_explain(lean_of(@noise), level_lean) { return none }
+  if noises.could_explain(lean_of(@noise), level_lean, @trim()) { return none }
 
   proof level.dividing_by_largest(up)
   proof level.level_at_any_length(ahead, up / up.max_abs_component())

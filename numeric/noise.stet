@@ -28,6 +28,9 @@ const max_doubled_share = 1e-5
 // A real error is likely to be under this share of a product's noise, or of a new function's.
 const likely_share = 1e-3
 
+// Noise is never trimmed below this share of a function's amplitude.
+const min_trimmed_share = 1e-2
+
 // How a function was made, if it has since only been turned, filtered, truncated or scaled.
 //
 // A `:product` is of functions whose integrals were more than rounding. It's taken to have one too,
@@ -108,25 +111,46 @@ fn Operand.moved(self, without_share: F64) -> List<F64> {
   List.filled_by(@weights.size, i => @weights[i] + (@noise[i] - without_share * @weights[i]))
 }
 
+// A tracker's swing magnifies its noise, which then takes dozens of rounds longer to die away than
+// the real error does. But a product's noise has the most room for luck. So once it's normalized,
+// whatever is a fair share of the function only has to beat the likely share of that noise.
+pub type Trim { least: F64 }
+
+pub const no_trim = Trim { least: F64.infinity() }
+
+pub fn Trim.for_amplitude(amplitude: F64) -> Trim { Trim { least: min_trimmed_share * amplitude } }
+
+// How large a lean or a fall has to be to count, given noise of this size.
+pub fn Trim.doubt(self, size: F64) -> F64 {
+  if size > @least { max(@least, likely_share * size) } else { size }
+}
+
 // An estimate that has overflowed to a NaN explains anything.
-pub fn could_explain(noise: Vec3<F64>, lean: Vec3<F64>) -> Bool {
+pub fn could_explain(noise: Vec3<F64>, lean: Vec3<F64>, trim: Trim) -> Bool {
   claim if lean.x == 0.0 and lean.y == 0.0 and lean.z == 0.0 { result }
 
-  not (size_of(lean) > size_of(noise))
+  not (size_of(lean) > trim.doubt(size_of(noise)))
 }
 
 // How wrong a function's values may really be. This leaves far less room for luck than the noise
 // does, and for a new function it's some 1,000 roundings.
-pub fn likely_error(noise: [F64]) -> F64 { likely_share * typical_value(noise) }
+pub fn likely_error(noise: [F64], trim: Trim) -> F64 {
+  likely_share * trim.doubt(typical_value(noise))
+}
 
 // Whether every band but the constant one could be noise.
-pub fn could_explain_variation(noise: [F64], highest_band: Band, weights: [F64]) -> Bool {
+pub fn could_explain_variation(
+  noise: [F64],
+  highest_band: Band,
+  weights: [F64],
+  trim: Trim,
+) -> Bool {
   require weights.size == weight_count(highest_band), noise.size == weights.size
 
   for band in 1..=highest_band {
     (start, end) = (band_start(band), weight_count(band))
     size = math.sum_of(weights[start..end], weight => weight.abs())
-    if size > math.sum_of(noise[start..end], error => error.abs()) { return false }
+    if size > trim.doubt(math.sum_of(noise[start..end], error => error.abs())) { return false }
   }
 
   true
