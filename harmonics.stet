@@ -374,7 +374,13 @@ fn Expansion.plus_multiple(self, other: Expansion, factor: F64) -> Expansion fai
   var noise = copy @noise
   noise.grow_to(weight_count(highest_band), 0.0)
   for i, error in other.noise { noise[i] += factor * error }
-  checked(highest_band, weights, noise)
+
+  // A product keeps its integral in a sum, unless the other's could cancel that.
+  is_product = (@is_product() or other.is_product())
+    and @has_integral()
+    and other.has_integral()
+    and (@weights[0] > 0.0) == (factor * other.weights[0] > 0.0)
+  checked(highest_band, weights, noise, if is_product { :product } else { :other })
 }
 
 // Scaling a product to an integral, a mean or an energy of 1 is taken as normalizing it. That

@@ -33,9 +33,10 @@ const min_trimmed_share = 1e-2
 
 // How a function was made, if it has since only been turned, filtered, truncated or scaled.
 //
-// A `:product` is of functions whose integrals were more than rounding. It's taken to have one too,
-// even when its noise is larger, as a tracker's is while it swings. So it can be `:normalized`,
-// where what's left after cancelling can't, since that may really be nothing at all.
+// A `:product` is of functions whose integrals were more than rounding, and may have had another
+// added to it. It's taken to have an integral too, even when its noise is larger, as a tracker's is
+// while it swings. So it can be `:normalized`. What's left after cancelling can't, since that may
+// really be nothing at all.
 pub type Origin = product | normalized | other
 
 pub fn zero(highest_band: Band) -> List<F64> {

@@ -1,6 +1,6 @@
 // A tracker has to find its talker after any move, and normalizing mustn't turn rounding into one.
 import harmonics { Direction, Expansion }
-import math { tau }
+import math { pi, tau }
 import vectors { vec3 }
 import extra/space { Quat }
 import ./helpers { is_along, pattern, random_directions, random_expansion }
@@ -64,7 +64,19 @@ test "after any moves, a tracker answers as if its talker had always been there"
   expect answer_alike(moved.belief.scaled(F64(1).copysign(moved.belief.mean())), still.belief)
 }
 
-type Nothing = full_turn | constant | unmatched_bands | filtered_product
+test "a tracker that adds up two guesses before it normalizes finds its talker again" {
+  var belief = Expansion.constant(1.0)
+  for round in 1..=50 {
+    heard = Expansion.from_lobe(:gaussian(2.0), if round <= 20 { axis } else { -axis }, 6).kept
+    stayed = belief.blurred(:gaussian(200.0)).times_up_to(heard, 22).kept
+    strayed = belief.blurred(:gaussian(100.0)).times_up_to(heard, 22).kept
+    belief = normalized(stayed.plus(strayed), :integral)
+  }
+
+  expect is_along(belief.dominant_direction(), -axis, 1e-3)
+}
+
+type Nothing = full_turn | constant | unmatched_bands | filtered_product | two_products
 
 // Each of these would be 0 without rounding.
 fn only_rounding(kind: Nothing, seed: Int) -> Expansion {
@@ -79,6 +91,7 @@ fn only_rounding(kind: Nothing, seed: Int) -> Expansion {
     }
     :filtered_product =>
       left.plus(Expansion.constant(1.0)).times(Expansion.constant(1.0)).filtered(band => F64(band))
+    :two_products => f.times(f).plus(f.times(f.scaled(-pi)).scaled(1.0 / pi))
   }
 }
 
