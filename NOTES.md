@@ -1,12 +1,5 @@
 # Notes
 
-## Open question
-- What's the heading of a function that leans straight up or down? The ticket that asked for
-  headings doesn't say. Nothing is left to scale to length 1, so for now there's none. Nor is there
-  one if what's left could be rounding, since that wouldn't turn with the function (rule 14).
-  A heading that's right at that limit, about 1e-11 radians from up for a new lobe, can still come
-  and go as it's turned.
-
 ## Rules that must always hold
 1. Rotating my function only turns it. Each band keeps its energy within rounding, and no band
    leaks into another.
@@ -15,9 +8,11 @@
 3. I never lose bands without being told how much energy went with them.
 4. Blurring keeps my function's total, and never strengthens a band beyond rounding.
 5. A fit never makes up what my samples don't determine.
-6. I'm never given a dominant direction that's only rounding noise, within the limits that README.md
-   gives for the estimate of rounding: rare luck, some 35 squarings in a row, and weights that were
-   saved and loaded. In a long loop, that estimate can also hide a real direction.
+6. I'm never given a direction, a heading or a peak that's only rounding noise. So a function that
+   leans straight up or down has no heading, and nor has one whose level part could be rounding.
+   That's within the limits that README.md gives for the estimate of rounding: rare luck, some 35
+   squarings in a row, and weights that were saved and loaded. In a long loop, that estimate can
+   also hide a real direction, but not a tracker's (rule 15).
 7. A NaN or an infinity never gets into my function.
 8. No direction is higher than the highest value that I'm given, or lower than the lowest, beyond
    the tolerance. That's a billionth of the gap between the two, or the function's rounding if
@@ -29,6 +24,9 @@
 12. No call panics, within the limits that README.md gives.
 13. A heading has length 1 and is at right angles to up, within rounding.
 14. Turning my function and my up axis together only turns the heading.
+15. A tracker that blurs, multiplies and scales to an integral of 1 finds its talker again after
+    every move. It may have no direction while it swings across, but then answers as if the talker
+    had always been there.
 
 ## Other rules
 - A band of zeros counts toward the highest band. So a sum has the higher of its operands' highest
@@ -38,7 +36,9 @@
   The caller can choose another share.
 - Whatever the share, there's no direction once cancelling has left band 1 at about 1e-12 of what it
   was made from, or one product or several have left it at about 1e-10 of their operands' product.
-  A product has none if one operand is nothing but such noise.
+  A product has none if one operand is nothing but such noise, even once it's normalized.
+- Once a product is normalized, a lean or a fall of over a hundredth of its amplitude only has to
+  beat a thousandth of the estimate of rounding.
 - A heading's share is of all of band 1, and not just of its part across up. So no share rules out a
   lean for being steep.
 - Two functions are equal if their weights are, though only one of them may have a direction.

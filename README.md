@@ -67,6 +67,15 @@ fn main() {
 - There's none if `dominant_direction(min_share)` gives none. The share is of the whole lean, so a high sun still has a heading.
 - There's also none if the function leans straight up or down, or so nearly that what's left could be rounding. For a new lobe that's within about 1e-11 radians, and it's more after products or cancelling. A heading that's right at that limit may come and go as you turn the function.
 
+## Tracking
+To follow a talker, blur your belief in each round, multiply it by what you heard, and normalize it:
+```stet fragment
+belief = belief.blurred(:gaussian(100.0)).times_up_to(heard, 20).kept
+belief = belief.scaled(1.0 / belief.integral())
+```
+- After a move, the new beam grows from the belief's faint far side, and rounding grows with it. So there may be no direction or peak until rounding has moved the beam by no more than about a thousandth of a radian. With a `:gaussian(2.0)` for `heard`, this tracker has its direction within 20 rounds of any move. One whose far side is all rounding waits longer: about 35 rounds with a `:gaussian(8.0)` in band 32, and over 60 with a blur of sharpness 400.
+- **Scale to an integral or a mean of 1.** `scaled` recognizes those, and knows that they remove any error in a product's scale. An energy of 1 does too, until a swing is so hard that rounding could have flipped the belief's sign. After that, or with any other factor, a move can leave it with no direction for good.
+
 ## Highs, lows and ringing
 ```stet
 import vectors { vec3 }
@@ -182,11 +191,12 @@ The rest of the arithmetic is compared with textbook formulas, numerical integra
 - A fit is the closest to its samples, and one that rounding would decide is refused.
 - No direction beats `highest` or `lowest`, even on a level or nearly level ridge. Each peak is real, is listed once and in order, and turns with its function, and no clear one is missed. A cure reaches its floor, and a thousandth more sharpness wouldn't. Those were compared with known answers, samples and plain climbs, up to band 64.
 - A heading points the way that the function leans, is the same if up is reversed, and turns with the function and up. Rounding doesn't give one to a function that leans straight up or down.
-- The dominant direction is right, and rounding doesn't give a function one. Each weight carries an estimate of its rounding error, so that also holds when large functions cancel, at once or in stages, when the bands that hid the noise are dropped, and when a fit or a run of products magnifies it. Thousands of steps of a running mean or a wave don't lose a real direction, and nor do hundreds of products that track or sharpen a beam.
+- The dominant direction is right, and rounding doesn't give a function one. Each weight carries an estimate of its rounding error, so that also holds when large functions cancel, at once or in stages, when the bands that hid the noise are dropped, and when a fit or a run of products magnifies it. Thousands of steps of a running mean or a wave don't lose a real direction, and nor do hundreds of products that sharpen a beam.
+- A tracker finds its talker again after each move, which was tried over thousands of rounds in bands 16 to 28. One that starts from rounding alone finds nothing.
 
 That estimate isn't a bound, and it has these limits:
-- **It can miss noise, rarely.** It's made of errors that look random and are far too large, and those can cancel by luck, as they did once in 20 million tries. It also falls behind an error in a function's scale after some 35 squarings in a row, since it can't tell whether you normalized them.
-- **It can outgrow a real lean in a long loop.** That happens if the loop is chaotic, or is only kept stable by numbers that you read from the function, since those carry no estimate. Normalizing did no harm in the loops that were tried. But a loop that multiplies by a lobe and subtracts `Expansion.constant(f.mean())` can lose its direction after a few hundred rounds. Subtract `f.truncated(0).kept` instead, or start the estimate again with `Expansion.from_weights(f.weights)`.
+- **It can miss noise, rarely.** It's made of errors that look random and are far too large, and those can cancel by luck, as they did once in 20 million tries. It also falls behind an error in a function's scale after some 35 squarings in a row, since it can't always tell whether you normalized them.
+- **It can outgrow a real lean in a long loop.** That happens if the loop is chaotic, or is only kept stable by numbers that you read from the function, since those carry no estimate. The exception is normalizing a product, as under Tracking. So a loop that multiplies by a lobe and subtracts `Expansion.constant(f.mean())` can lose its direction after a few hundred rounds. Subtract `f.truncated(0).kept` instead, or start the estimate again with `Expansion.from_weights(f.weights)`.
 - **A heading shares those limits,** and a steep lean's is the first to be hidden.
 - **The searches share those limits.** Once the estimate has outgrown a function, its extremes have the right values but no direction, and it has no peaks. When it's a thousand times a dip, `cured` takes that dip for rounding. And since `cured` leaves less room for luck, it mistook rounding for a real dip or a low mean in about 1 of 4,000 tries, where constants or slopes had cancelled to nothing.
 - **It starts with the numbers that you give.** `from_weights` takes its weights to be right to their last few digits, so a function that's saved and loaded forgets its error.
