@@ -3,7 +3,7 @@ import math { pi }
 import random
 import vectors { vec3 }
 import extra/space { Quat }
-import ./helpers { LowBand, are_near, pattern, random_directions, random_expansion }
+import ./helpers { LowBand, are_near, is_along, pattern, random_directions, random_expansion }
 
 fn sampled(f: Expansion, directions: [Direction]) -> List<Sample> {
   directions.map(direction => Sample { direction, value: f.value_at(direction) })
@@ -156,6 +156,61 @@ test "a fit doesn't make up a far side from a patch of samples that disagree" {
   patch = random_directions(50, 1).map(d => d * 3e-4 + vec3(0.6, 0.0, 0.8))
   (low, high) = (sampled(Expansion.constant(1.0), patch), sampled(Expansion.constant(5.0), patch))
   expect fit(low + high, 1) fails :underdetermined
+}
+
+fn rounded(number: F64, places: Int) -> F64 {
+  (number * F64(10).powi(places)).round() / F64(10).powi(places)
+}
+
+fn root_mean_square(f: Expansion) -> F64 { (f.energy() / (4.0 * pi)).sqrt() }
+
+test "a tilted ring of sensors is refused, until it's smoothed" {
+  ring = List.filled_by(12, i => {
+    t = 0.1 + F64(i) * pi / 6.0
+    d = vec3(2.0, 1.0, -2.0) / 3.0 * t.cos() + vec3(-2.0, 2.0, -1.0) / 3.0 * t.sin()
+    direction = vec3(rounded(d.x, 6), rounded(d.y, 6), rounded(d.z, 6))
+    Sample { direction, value: rounded(1.0 + t.cos(), 2) }
+  })
+
+  expect fit(ring, 1) fails :underdetermined
+  lean = fit(ring, 1, 1e-4).expansion.dominant_direction()
+  expect is_along(lean, vec3(0.666174, 0.333830, -0.666910), 1e-6)
+}
+
+fn sky() -> List<Sample> {
+  List.filled_by(1000, i => {
+    (z, bearing) = ((F64(i) + 0.5) / 1000.0, F64(i) * pi * (3.0 - F64(5).sqrt()))
+    radius = (1.0 - z * z).sqrt()
+    direction = vec3(radius * bearing.cos(), radius * bearing.sin(), z)
+    Sample {
+      direction,
+      value: rounded((20.0 * (direction.dot(vec3(0.6, 0.0, 0.8)) - 1.0)).exp(), 2),
+    }
+  })
+}
+
+test "the sky above the horizon is refused in fine detail, until it's smoothed" {
+  for band in [8, 11] { expect fit(sky(), band) fails :underdetermined }
+  expect fit(sky(), 11, 1e-6).expansion.peaks() is [sun, ..]
+    and sun.value.is_near(0.989174, 5e-7)
+    and is_along(sun.direction, vec3(0.600914, 0.000086, 0.799314), 1e-6)
+}
+
+// Only the last of these is off the equator.
+fn almost_level(height: F64, value: F64) -> List<Sample> {
+  level = [vec3(1.0, 0.0, 0.0), vec3(0.0, 1.0, 0.0), vec3(-1.0, 0.0, 0.0)]
+  level.map(direction => Sample { direction, value: 0.0 })
+    + [Sample { direction: vec3(0.0, -1.0, height), value }]
+}
+
+test "a fit is refused from ten times its largest sample, at any size" {
+  value = each(1.0, -1.0, 1e-200, -1e150)
+  f = fit(almost_level(0.06, value), 1).expansion.scaled(1.0 / value)
+  expect root_mean_square(f).is_near(9.639809, 5e-7) and f.highest().value.is_near(16.696640, 5e-7)
+  expect fit(almost_level(0.05, value), 1) fails :underdetermined
+
+  smoothed = fit(almost_level(0.05, value), 1, 1e-300).expansion.scaled(1.0 / value)
+  expect root_mean_square(smoothed).is_near(11.561430, 5e-7)
 }
 
 type Spread = patch | ring | two_rings | half
