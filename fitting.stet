@@ -37,6 +37,11 @@ pub fn fit(samples: [Sample], highest_band: Band, smoothing: F64 = 0.0) -> Fit f
   claim if not is_good or samples.size < needed { fails }
   claim if is_good { succeeds or fails :underdetermined or fails :too_large }
 
+  // Without smoothing, its root mean square is never over ten times the largest sample.
+  claim if succeeds and smoothing == 0.0 {
+    any sample in samples { typical_value(result.expansion.weights) <= 10.0 * sample.value.abs() }
+  }
+
   check_finite(smoothing)
   if smoothing < 0.0 { fail :negative_smoothing }
   count = weight_count(highest_band)

@@ -259,3 +259,26 @@ test "a fit that's accepted is decided by its samples, and not by rounding" (
   size = found.expansion.energy().sqrt() + found.rms_error * (4.0 * pi).sqrt()
   expect found.expansion.rotated(tilt).minus(again.expansion).energy().sqrt() < 0.01 * size
 }
+
+// Smoothing this slight changes no weight, and only lifts the rule.
+test "a fit is refused for its size just when it's over ten times its largest sample" (
+  spread: Spread,
+  narrowness: FitBand,
+  highest_band: FitBand,
+  seed: Int,
+) {
+  samples = noise(20, seed).map(sample => {
+    Sample { ..sample, direction: squeezed(spread, sample.direction, F64(0.2).powi(narrowness)) }
+  })
+
+  smoothed = fit(samples, highest_band, 1e-300).expansion catch :underdetermined {
+    expect fit(samples, highest_band) fails :underdetermined
+    return
+  }
+
+  if samples.any(sample => root_mean_square(smoothed) <= 10.0 * sample.value.abs()) {
+    expect fit(samples, highest_band).expansion == smoothed
+  } else {
+    expect fit(samples, highest_band) fails :underdetermined
+  }
+}
