@@ -7,7 +7,8 @@
    operands' highest bands.
 3. I never lose bands without being told how much energy went with them.
 4. Blurring keeps my function's total, and never strengthens a band beyond rounding.
-5. A fit never makes up what my samples don't determine.
+5. A fit never makes up what my samples don't determine, as far as one simple rule can tell: an
+   unsmoothed fit's root mean square is never over ten times my largest sample.
 6. I'm never given a direction, a heading or a peak that's only rounding noise. So a function that
    leans straight up or down has no heading, and nor has one whose level part could be rounding.
    That's within the limits that README.md gives for the estimate of rounding: rare luck, some 35

@@ -50,6 +50,11 @@ demo/main.stet is a longer example that draws its skies in the terminal. Build i
 - A direction is a vector of any length but 0. Bad data, such as a NaN or too few samples, fails with a `Problem`. A band or a `min_share` that's out of range is the caller's bug, and panics.
 - The weight for band l and order m is at index l² + l + m. The patterns are orthonormal and have no Condon–Shortley sign, so band 1 is y, z and x, each times √(3/4π). That's the order and the signs of ambisonics' ACN. Some graphics code negates the odd orders.
 
+## Fits
+- **A fit with no smoothing is refused if its root mean square over the sphere is more than ten times the largest absolute value among its samples.** It fails with `:underdetermined`, as do samples that are too few or too bunched in other ways.
+- **Smoothing is the way out.** Any amount above 0 lifts that rule. It takes a real amount to calm the swings, and 1e-4 is a gentle one.
+- **An accepted fit can still be far off where there are no samples,** and so can its mean, its extremes and its direction. `rms_error` only says how close it is at the samples.
+
 ## Headings
 ```stet
 import vectors { vec3 }
@@ -156,6 +161,7 @@ The proofs say what a call keeps, and when it's refused. Beyond what's listed he
 - `blurred` keeps the integral exactly.
 - `plus`, `minus` and `scaled` add, subtract or scale each weight, and do nothing else to it.
 - Adding, subtracting, scaling, rotating and blurring never lower the highest band.
+- A fit with no smoothing has a root mean square of at most ten times its largest sample. That's checked on every call, and working out the root mean square is only tested.
 - A function whose band 1 is missing or all zeros has no dominant direction.
 - A heading has length 1 and is at right angles to up, each to within 1e-13. A function that has no dominant direction for the same share has no heading.
 - `cured` gives either the function itself, with an energy of 0, or exactly what `blurred` gives at the sharpness that it reports, with the energy of their difference. So it keeps the integral exactly, and the highest band.

@@ -14,13 +14,17 @@ const min_visibility = 1e-8
 // It's also refused if the samples' disagreement could round into this share of their size.
 const max_made_up_share = 1e-3
 
+// Without smoothing, it's refused if its root mean square is over this many times every sample.
+const max_swing = 10.0
+
 // The share of its data that a fit is taken to get wrong, before bunched samples magnify that. It's
 // some 1,000 roundings.
 const fit_rounding = 1e-13
 
 // Finds the function up to `highest_band` that's closest to the samples, by least squares. They can
 // be anywhere and in any order, but the call fails with `:underdetermined` if they're too few or
-// too bunched to fix every weight. Like any interpolation, a fit can swing widely in a large gap.
+// too bunched to fix every weight. With no smoothing, that includes a fit whose root mean square is
+// over ten times its largest sample. One that's accepted can still be far off in a large gap.
 //
 // `smoothing` times the mean square of the function's slope, per radian, is added to the mean
 // square error. That fills gaps as evenly as it can, so even one sample is enough. 1e-4 is a gentle
@@ -39,7 +43,9 @@ pub fn fit(samples: [Sample], highest_band: Band, smoothing: F64 = 0.0) -> Fit f
 
   // Without smoothing, its root mean square is never over ten times the largest sample.
   claim if succeeds and smoothing == 0.0 {
-    any sample in samples { typical_value(result.expansion.weights) <= 10.0 * sample.value.abs() }
+    any sample in samples {
+      typical_value(result.expansion.weights) <= 10.0 * sample.value.abs()
+    }
   }
 
   check_finite(smoothing)
@@ -59,14 +65,17 @@ pub fn fit(samples: [Sample], highest_band: Band, smoothing: F64 = 0.0) -> Fit f
 
   (weights, response) = equations.solve(even_response * min_visibility) else fail :underdetermined
   found = checked(highest_band, weights, noises.zero(highest_band))
+  size = typical_value(found.weights)
+  if smoothing == 0.0 and not samples.any(sample => size <= max_swing * sample.value.abs()) {
+    fail :underdetermined
+  }
+
   misfit = rms_error(found, samples)
 
   // Least squares magnifies the rounding of its answer once, and that of its misfit twice.
   visibility = response / even_response
   made_up = misfit * (F64.epsilon() / (visibility * visibility))
-  if made_up > max_made_up_share * (misfit + found.amplitude() / (4.0 * pi).sqrt()) {
-    fail :underdetermined
-  }
+  if made_up > max_made_up_share * (misfit + size) { fail :underdetermined }
 
   error = fit_rounding * (found.amplitude() + misfit * (4.0 * pi).sqrt() / visibility) / visibility
   var noise = copy found.noise

@@ -21,7 +21,15 @@ test "a fit finds the function that was sampled" (highest_band: LowBand, seed: I
   expect found.rms_error < 1e-13
 }
 
-test "as many samples as weights are enough" { expect fit(noise(16, 1), 3).rms_error < 1e-12 }
+test "as many samples as weights are enough, unless the fit then swings too far" {
+  expect fit(sampled(random_expansion(3, 1), random_directions(16, 1)), 3).rms_error < 1e-12
+
+  through_noise = fit(noise(16, 1), 3, 1e-300)
+  expect through_noise.rms_error < 1e-12
+  expect noise(16, 1)
+    .all(sample => root_mean_square(through_noise.expansion) > 10.0 * sample.value.abs())
+  expect fit(noise(16, 1), 3) fails :underdetermined
+}
 
 test "samples of one half of the sphere determine a coarse function" {
   f = random_expansion(4, 1)
