@@ -221,6 +221,28 @@ test "a fit is refused from ten times its largest sample, at any size" {
   expect root_mean_square(smoothed).is_near(11.561430, 5e-7)
 }
 
+// Even samples round the equator, which are highest along x.
+fn ring_of(count: Size, sharpness: F64) -> List<Sample> {
+  List.filled_by(count, i => {
+    t = 2.0 * pi * F64(i) / F64(count)
+    Sample { direction: vec3(t.cos(), t.sin(), 0.0), value: (sharpness * (t.cos() - 1.0)).exp() }
+  })
+}
+
+test "a very slightly smoothed slope has its heading and its peak, or is refused" {
+  smoothing = each(1e-10, 1e-12, 1e-13)
+  f = fit(ring_of(36, 4.0), 1, smoothing).expansion catch :underdetermined {
+    expect smoothing < 1e-10
+    return
+  }
+
+  ahead = vec3(1.0, 0.0, 0.0)
+  expect is_along(f.heading(vec3(0.0, 0.0, 1.0)), ahead, 5e-7)
+  expect f.peaks() is [peak]
+    and peak.value.is_near(0.564504, 5e-7)
+    and is_along(peak.direction, ahead, 5e-7)
+}
+
 type Spread = patch | ring | two_rings | half
 type Digits = Int where 0 <= it <= 17
 type FitBand = Int where 1 <= it <= 3
