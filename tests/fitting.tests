@@ -312,3 +312,82 @@ test "a fit is refused for its size just when it's over ten times its largest sa
     expect fit(samples, highest_band) fails :underdetermined
   }
 }
+
+type Quarters = Int where 32 <= it <= 68
+type Sharpness = Int where 1 <= it <= 20
+type RingCount = Int where 12 <= it <= 100
+type Offset = Int where 0 <= it <= 300
+
+test "any ring that's accepted has its heading and its main peak, however slight the smoothing" (
+  slightness: Quarters,
+  sharpness: Sharpness,
+  count: RingCount,
+  offset: Offset,
+  highest_band: FitBand,
+  seed: Int,
+) {
+  angles = random_directions(1, seed)[0] * 3.0
+  tilt = Quat.from_euler(:zyx, angles.x, angles.y, angles.z)
+  ring = ring_of(count, F64(sharpness)).map(sample => {
+    Sample { direction: tilt.rotate(sample.direction), value: sample.value + F64(offset) }
+  })
+
+  smoothing = F64(0.1).pow(F64(slightness) / 4.0)
+  f = fit(ring, highest_band, smoothing).expansion catch :underdetermined {
+    expect smoothing < 1e-11
+    return
+  }
+
+  ahead = ring[0].direction
+  expect is_along(f.heading(tilt.rotate(vec3(0.0, 0.0, 1.0))), ahead, 1e-3)
+  expect f.peaks() is [peak, ..] and is_along(peak.direction, ahead, 1e-2)
+}
+
+// These swing to hundreds of times the sun's height below the horizon.
+test "any sky that's accepted lists its sun, however slight the smoothing" {
+  (band, smoothing) = (each(8, 11, 12), each(1e-14, 1e-17, 1e-300))
+  f = fit(sky(), band, smoothing).expansion catch :underdetermined {
+    expect band == 12 and smoothing < 1e-14
+    return
+  }
+
+  expect f.peaks().any(peak => is_along(peak.direction, vec3(0.6, 0.0, 0.8), 0.02))
+}
+
+type Doublings = Int where 0 <= it <= 10
+
+// Repeats make the most rounding, since they all round the same way.
+test "samples that cancel have no direction or peak, however often they're repeated" (
+  spread: Spread,
+  slightness: Quarters,
+  count: FitBand,
+  repeats: Doublings,
+  highest_band: FitBand,
+  seed: Int,
+) {
+  var samples = List<Sample>()
+  for sample in noise(count, seed) {
+    direction = squeezed(spread, sample.direction, 1e-12)
+    samples += List.filled(1 << repeats, Sample { ..sample, direction })
+    samples += List.filled(1 << repeats, Sample {
+      direction: direction * 3.0,
+      value: -sample.value,
+    })
+  }
+
+  smoothing = F64(0.1).pow(F64(slightness) / 4.0)
+  f = fit(samples, highest_band, smoothing).expansion catch :underdetermined {
+    expect smoothing < 1e-10
+    return
+  }
+
+  expect f.dominant_direction(0.0) is none
+    and f.highest().direction is none
+    and f.peaks().is_empty()
+}
+
+test "samples that agree are fitted, however slight the smoothing" {
+  samples = ring_of(36, each(0.0, 1e-15))
+  f = fit(samples, 2, each(1e-8, 1e-15)).expansion
+  expect f.mean().is_near(1.0, 1e-7) and f.peaks().is_empty()
+}
