@@ -44,8 +44,8 @@
   lean for being steep.
 - Two functions are equal if their weights are, though only one of them may have a direction.
 - A fit is refused if some function could be 10^8 times smaller at the samples than it is overall.
-  It's also refused if bunched samples disagree so much that rounding could make up a thousandth of
-  their size. Smoothing lifts the first from about 1e-16, and the second from about 1e-13.
+  Smoothing lifts that from about 1e-16. It lifts README.md's refusal for rounding from about 1e-12
+  for a few dozen samples in low bands.
 - A map needs more than twice as many rows, and columns, as the highest band that's asked for.
 - A point's lost energy is infinite. Another lobe's is right to about four digits, however faint it
   is. So is a map's, until its detail nears the rounding of its values.

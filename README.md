@@ -54,6 +54,8 @@ demo/main.stet is a longer example that draws its skies in the terminal. Build i
 - **A fit with no smoothing is refused if its root mean square over the sphere is more than ten times the largest absolute value among its samples.** It fails with `:underdetermined`, as do samples that are too few or too bunched in other ways.
 - **Smoothing is the way out.** Any amount above 0 lifts that rule. It takes a real amount to calm the swings, and 1e-4 is a gentle one.
 - **An accepted fit can still be far off where there are no samples,** and so can its mean, its extremes and its direction. `rms_error` only says how close it is at the samples.
+- **How slight a peak or a lean can be.** Bunched samples magnify rounding, and a peak is left out if it falls by less than the estimate of that. For samples that are spread well, it's about 1e-10 of the fit's variation, and 1e-13 of its mean for each band. For a ring of 36 in band 1, it's about 1e-9 of the `rms_error` with a smoothing of 1e-4, and 4e-3 of it with 1e-12. A lean, or its level part for a heading, is left out if its root mean square is under that estimate, and is given if it's over twice that.
+- **If rounding could hide a plain answer, the fit is refused,** as `:underdetermined`. So the estimate is never much over a hundredth of the fit's spread, which is its `rms_error` plus its root mean square about its mean, or over a third of the samples' range. The exception is a share of its whole size, mean and all, of up to about 2e-6 for each band. A smoothing of 1e-9 is enough to be accepted, for up to 10,000 samples and band 64.
 
 ## Headings
 ```stet
@@ -194,7 +196,7 @@ The rest of the arithmetic is compared with textbook formulas, numerical integra
 - The energies are right, including those that a lobe and a map lose, even when that's 10²⁰ times less than what's kept.
 - A filter scales each band by its gain, and a blur by its lobe's.
 - A blur strengthens no band beyond rounding, which was tried in every band up to 2200.
-- A fit is the closest to its samples, and one that rounding would decide is refused.
+- A fit is the closest to its samples, and one that rounding would decide is refused. One that's accepted keeps its clear peak and its heading, however slight the smoothing.
 - No direction beats `highest` or `lowest`, even on a level or nearly level ridge. Each peak is real, is listed once and in order, and turns with its function, and no clear one is missed. A cure reaches its floor, and a thousandth more sharpness wouldn't. Those were compared with known answers, samples and plain climbs, up to band 64.
 - A heading points the way that the function leans, is the same if up is reversed, and turns with the function and up. Rounding doesn't give one to a function that leans straight up or down.
 - The dominant direction is right, and rounding doesn't give a function one. Each weight carries an estimate of its rounding error, so that also holds when large functions cancel, at once or in stages, when the bands that hid the noise are dropped, and when a fit or a run of products magnifies it. Thousands of steps of a running mean or a wave don't lose a real direction, and nor do hundreds of products that sharpen a beam.

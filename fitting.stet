@@ -11,8 +11,10 @@ pub data Fit { expansion: Expansion, rms_error: F64 }
 // amount of it could then be added to the answer, and half of an F64's digits wouldn't show it.
 const min_visibility = 1e-8
 
-// It's also refused if the samples' disagreement could round into this share of their size.
-const max_made_up_share = 1e-3
+// It's also refused if rounding could hide a peak that falls by this share of its spread, or by
+// that share of the samples' range. The second matters where a fit swings far beyond its samples.
+const max_spread_share = 1e-2
+const max_range_share = 1.0 / 3.0
 
 // Without smoothing, it's refused if its root mean square is over this many times every sample.
 const max_swing = 10.0
@@ -20,6 +22,9 @@ const max_swing = 10.0
 // The share of its data that a fit is taken to get wrong, before bunched samples magnify that. It's
 // some 1,000 roundings.
 const fit_rounding = 1e-13
+
+// That much room for luck is only left while it comes to under this share of the data.
+const max_roomy_share = 1e-6
 
 // Finds the function up to `highest_band` that's closest to the samples, by least squares. They can
 // be anywhere and in any order, but the call fails with `:underdetermined` if they're too few or
@@ -71,16 +76,41 @@ pub fn fit(samples: [Sample], highest_band: Band, smoothing: F64 = 0.0) -> Fit f
   }
 
   misfit = rms_error(found, samples)
-
-  // Least squares magnifies the rounding of its answer once, and that of its misfit twice.
-  visibility = response / even_response
-  made_up = misfit * (F64.epsilon() / (visibility * visibility))
-  if made_up > max_made_up_share * (misfit + size) { fail :underdetermined }
-
-  error = fit_rounding * (found.amplitude() + misfit * (4.0 * pi).sqrt() / visibility) / visibility
+  error = fit_error(found, samples, misfit, response / even_response) else fail :underdetermined
   var noise = copy found.noise
   noises.add_to_all(edit noise, found.weights, error)
   Fit { expansion: Expansion { ..found, noise }, rms_error: misfit }
+}
+
+// How much noise each weight of a fit gets. There's none if that could hide a plain answer.
+fn fit_error(found: Expansion, samples: [Sample], misfit: F64, visibility: F64) -> F64? {
+  // Least squares magnifies the rounding of its answer once, and that of its misfit twice.
+  size = typical_value(found.weights)
+  (once, twice) = (size / visibility, misfit / (visibility * visibility))
+
+  // The real error piles up with the samples, and is worst if they repeat. It stayed under half of
+  // this, in trials of up to 2 million.
+  rounding = F64.epsilon() * (10.0 + F64(samples.size).sqrt() / 3.0)
+
+  // A peak has to beat the noise of all the weights together, and each is about 1.5 times its size.
+  doubt = rounding * twice * 1.5 * F64(found.highest_band + 1)
+  spread = misfit + typical_value(found.weights[1..])
+  limit = min(max_spread_share * spread, max_range_share * range_of(samples))
+
+  // Samples that all agree have no spread, and no peak to hide.
+  if doubt > max(limit, tolerance_share * size) { return none }
+
+  roomy = min(fit_rounding * (once + twice), max_roomy_share * (size + misfit))
+  max(rounding * (once + twice), roomy) * (4.0 * pi).sqrt()
+}
+
+fn range_of(samples: [Sample]) -> F64 {
+  var low = F64.infinity(), high = -F64.infinity()
+  for sample in samples {
+    (low, high) = (min(low, sample.value), max(high, sample.value))
+  }
+
+  high - low
 }
 
 // The integral of a pattern's squared slope is l(l + 1), where l is its band.
