@@ -156,3 +156,19 @@ test "no point of a level loop is a peak, however small or thin it is" (
   set_time_limit(120s)
   expect has_no_peak_on_loop(stretch, [1e-2, 1e-3, 2.5e-4][width], seed)
 }
+
+fn is_one_or_two(peaks: [Peak], value: F64, toward: Direction, tolerance: F64) -> Bool {
+  1 <= peaks.size <= 2
+    and peaks.all(
+      peak => peak.value.is_near(value, 5e-7) and is_along(peak.direction, toward, tolerance)
+    )
+}
+
+fn pair_of_talkers(half_apart: F64, band: Int) -> Expansion {
+  point(vec3(half_apart, 0.0, 1.0), band).plus(point(vec3(-half_apart, 0.0, 1.0), band))
+}
+
+test "two equal talkers that are just merging have a main peak" {
+  expect is_one_or_two(pair_of_talkers(0.2641, 8).peaks(at_least: 1.0), 5.991161, up, 0.005)
+  expect is_one_or_two(pair_of_talkers(1.141735, 2).peaks(), 0.594037, up, 0.02)
+}
