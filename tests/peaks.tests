@@ -19,6 +19,11 @@ fn are_peaks(found: [Peak], expected: [(F64, Direction)], tolerance: F64 = 1e-9)
   })
 }
 
+fn turned_about(direction: Direction, pole: Direction, angle: F64) -> Direction {
+  along = pole / pole.length() * (angle / 2.0).sin()
+  Quat { parts: [along.x, along.y, along.z, (angle / 2.0).cos()] }.rotate(direction)
+}
+
 test "a slope has one peak, at any size" {
   (size, uphill) = (each(1.0, 1e100, 1e-200, 1e153, 1e-305), vec3(1.0, 2.0, 2.0))
   f = raised(slope(uphill), 2.0).scaled(size)
@@ -55,8 +60,7 @@ test "equal peaks are each listed once, even if they're negative" {
 
 test "the ring around a point isn't a peak, however it's turned" {
   angle = each(0.0, 1.0)
-  along = axis / axis.length() * (angle / 2.0).sin()
-  pole = Quat { parts: [along.x, along.y, along.z, (angle / 2.0).cos()] }.rotate(up)
+  pole = turned_about(up, axis, angle)
   expect are_peaks(point(up, 4).rotated_about(axis, angle).peaks(), [
     (1.989437, pole),
     (0.397887, -pole),
@@ -171,4 +175,58 @@ fn pair_of_talkers(half_apart: F64, band: Int) -> Expansion {
 test "two equal talkers that are just merging have a main peak" {
   expect is_one_or_two(pair_of_talkers(0.2641, 8).peaks(at_least: 1.0), 5.991161, up, 0.005)
   expect is_one_or_two(pair_of_talkers(1.141735, 2).peaks(), 0.594037, up, 0.02)
+}
+
+// Whether two talkers this far apart have a dip midway between them.
+fn have_parted(half_apart: F64, band: Int) -> Bool {
+  f = pair_of_talkers(half_apart, band)
+  f.value_at(vec3(1e-4, 0.0, 1.0)) > f.value_at(up)
+}
+
+type TalkerBand = Int where 2 <= it <= 6
+type Nudge = Int where -50 <= it <= 150
+
+test "talkers have one or two main peaks at every separation as they merge" (
+  band: TalkerBand,
+  nudge: Nudge,
+  seed: u32,
+) {
+  var merged = 0.0, parted = 2.5 / F64(band)
+  while parted - merged > 1e-9 {
+    middle = (merged + parted) / 2.0
+    if have_parted(middle, band) { parted = middle } else { merged = middle }
+  }
+
+  f = pair_of_talkers(parted * (1.0 + 5e-7 * F64(nudge)), band)
+  (top, pole) = (f.highest().value, random_directions(1, seed)[0])
+  peaks = f.rotated_about(pole, 1.0).peaks(at_least: 0.9 * top)
+  expect is_one_or_two(peaks, top, turned_about(up, pole, 1.0), 0.04)
+}
+
+type TopCount = Int where 2 <= it <= 4
+type Depth = Int where 0 <= it <= 100
+
+// Along the equator, this is minus the square of a Chebyshev polynomial in y. So it has a row of
+// equal tops about x, and another opposite, with passes of 1e-13 to 1e-8 between them.
+test "a row of equal tops has a peak, however slight the passes between them" (
+  count: TopCount,
+  depth: Depth,
+  seed: u32,
+) {
+  set_time_limit(120s)
+  pass = F64(10).pow(F64(depth) / 20.0 - 13.0)
+  half_length = 2.0 * (pass / 4.0).pow(0.5 / F64(count))
+  var row = Expansion.constant(1.0)
+  for i in 0..count {
+    place = half_length * ((F64(i) + 0.5) * tau / 2.0 / F64(count)).cos()
+    row = row.times(raised(slope(vec3(0.0, 1.0, 0.0)), -place))
+  }
+
+  f = ridge(up, 0.0, 2).minus(row.times(row))
+  pole = random_directions(1, seed)[0]
+  peaks = Expansion.from_weights(f.weights).rotated_about(pole, 1.0).peaks(at_least: -1e-12)
+  ahead = turned_about(vec3(1.0, 0.0, 0.0), pole, 1.0)
+  for side in [ahead, -ahead] {
+    expect 1 <= peaks.count(peak => is_along(peak.direction, side, 2.0 * half_length)) <= count
+  }
 }
