@@ -25,16 +25,23 @@ pub fn of(terrain: Terrain, doubt: F64) -> List<Top> {
   // By Bernstein's inequality, nothing falls by the tolerance within a smaller circle.
   least_radius = tolerance_share.sqrt() / F64(terrain.highest_band)
 
-  var peaks = List<Top>(), surveyed = List<(Top, F64)>()
+  var peaks = List<Top>(), surveyed = List<(Top, F64)>(), hollows = Hollows { terrain }
   for i, top in tops {
     // A ridge has thousands of level tops, and one survey does for all those that it takes in.
     is_level = top.spread <= fall
     if is_level and is_covered(top, surveyed, fall) { continue }
 
     start = if is_level { max(top.length, least_radius) } else { least_radius }
-    (radius, is_peak) = Surroundings.of(terrain, top.direction).survey(start, fall)
-    surveyed.push((top, radius))
-    if is_peak and not tops[..i].any(higher => are_within(top, higher, radius)) { peaks.push(top) }
+    around = Surroundings.of(terrain, top.direction)
+    low_circle = around.first_low_circle(start, fall)
+    surveyed.push((top, low_circle else widest_radius))
+    radius = low_circle else continue
+    if tops[..i].any(higher => are_within(top, higher, radius)) { continue }
+
+    // A circle that goes right round a small, level ring is low too.
+    is_ring = not around.starts_to_fall(least_radius, radius, fall)
+      and hollows.any_beside(top, radius, fall)
+    if not is_ring { peaks.push(top) }
   }
 
   peaks
@@ -52,6 +59,18 @@ fn is_covered(top: Top, surveyed: [(Top, F64)], fall: F64) -> Bool {
   }
 
   false
+}
+
+// The places that are lower than all around. They take a second search, which is seldom needed.
+type Hollows { terrain: read Terrain, found: List<Top>? = none }
+
+// A ring always goes round a hollow. A row of equal tops can be just as level, but doesn't.
+fn Hollows.any_beside(edit self, top: Top, radius: F64, fall: F64) -> Bool {
+  if @found is none { @found = search.tops(@terrain.upside_down()) }
+  @found is some(hollows)
+    and hollows.any(
+      hollow => are_within(top, hollow, radius) and top.height + hollow.height > fall / 10.0
+    )
 }
 
 // `east` and `north` are any two directions at right angles to `middle` and each other.
@@ -75,23 +94,34 @@ fn Surroundings.of(terrain: Terrain, middle: Vec3<F64>) -> Surroundings {
   }
 }
 
-// Tries wider and wider circles. Returns how far it got, and whether the middle is like a peak.
-fn Surroundings.survey(self, least_radius: F64, fall: F64) -> (F64, Bool) {
+// The radius of the smallest circle that's low all the way round.
+fn Surroundings.first_low_circle(self, least_radius: F64, fall: F64) -> F64? {
   var radius = widest_radius
   while radius / 2.0 >= least_radius { radius /= 2.0 }
-  while not @falls_all_round(radius, fall) {
-    if radius >= widest_radius { return (radius, false) }
+  while radius <= widest_radius {
+    if @falls_all_round(radius, fall) { return radius }
     radius *= 2.0
   }
 
-  // A circle that went right round a small ring is low too. But a slightly smaller one still
-  // crosses the ring, where a peak has already started to fall.
-  var first = radius
+  none
+}
+
+// Whether some circle that's well inside the first low one is slightly low too. A level ring
+// crosses every one of those. Another top of the same height may spoil a few, but not all.
+fn Surroundings.starts_to_fall(self, least_radius: F64, low_radius: F64, fall: F64) -> Bool {
+  var radius = low_radius
   for _ in 0..2 {
-    if @falls_all_round(0.8 * first, fall) { first *= 0.8 }
+    if @falls_all_round(0.8 * radius, fall) { radius *= 0.8 }
   }
 
-  (radius, @falls_all_round(0.64 * first, fall / 100.0))
+  // A hundredth of the fall needs a tenth of the room.
+  radius *= 0.64
+  while radius >= least_radius / 10.0 {
+    if @falls_all_round(radius, fall / 100.0) { return true }
+    radius *= 0.8
+  }
+
+  false
 }
 
 // How far the ground is below the middle.
