@@ -230,3 +230,20 @@ test "a row of equal tops has a peak, however slight the passes between them" (
     expect 1 <= peaks.count(peak => is_along(peak.direction, side, 2.0 * half_length)) <= count
   }
 }
+
+fn cardioid(exponent: Int, toward: Direction) -> Expansion {
+  Expansion.from_lobe(:cardioid(F64(exponent)), toward, exponent).kept
+}
+
+test "a round top near a shoulder of the same height is listed, however it's turned" {
+  (gap, angle, pole) = (each(0.06, 0.03), each(0.0, 1.0), vec3(0.0, 1.0, 0.0))
+  shoulder = power(Expansion.from_weights([0.0, 0.0, -gap, 1.0]), 3)
+  peaks =
+    shoulder.times(cardioid(1, -up)).times(cardioid(28, up)).rotated_about(pole, angle).peaks()
+  expect peaks is [_, second]
+    and second.value.is_near(0.0, 1e-15)
+    and is_along(second.direction, turned_about(up, pole, angle), 5e-7)
+  if gap == 0.06 and angle == 1.0 {
+    expect are_peaks(peaks[..1], [(0.000108, vec3(0.999868, 0.0, -0.016236))], 1e-6)
+  }
+}
