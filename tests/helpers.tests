@@ -48,6 +48,10 @@ pub fn point(toward: Direction, limit: Int) -> Expansion {
   Expansion.from_lobe(:point, toward, limit).kept
 }
 
+pub fn cardioid(exponent: Int, toward: Direction) -> Expansion {
+  Expansion.from_lobe(:cardioid(F64(exponent)), toward, exponent).kept
+}
+
 pub fn two_talkers() -> Expansion {
   point(vec3(1.0, 0.0, 0.0), 4).plus(point(vec3(0.0, 1.0, 0.0), 4).scaled(0.8))
 }

@@ -3,7 +3,7 @@ import math { tau }
 import vectors { vec3 }
 import extra/space { Quat }
 import ./helpers {
-  fitted_constant, is_along, point, power, raised, random_directions, random_expansion, ridge,
+  cardioid, fitted_constant, is_along, point, power, raised, random_directions, random_expansion, ridge,
   slope, two_talkers,
 }
 
@@ -229,10 +229,6 @@ test "a row of equal tops has a peak, however slight the passes between them" (
   for side in [ahead, -ahead] {
     expect 1 <= peaks.count(peak => is_along(peak.direction, side, 2.0 * half_length)) <= count
   }
-}
-
-fn cardioid(exponent: Int, toward: Direction) -> Expansion {
-  Expansion.from_lobe(:cardioid(F64(exponent)), toward, exponent).kept
 }
 
 test "a round top near a shoulder of the same height is listed, however it's turned" {

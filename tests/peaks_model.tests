@@ -1,8 +1,11 @@
 // Tries rules 8 and 9 on generated functions, against a plain climb that only calls `value_at`.
 import harmonics { Direction, Expansion }
 import math { tau }
+import vectors { vec3 }
 import extra/space { Quat }
-import ./helpers { is_along, point, power, random_directions, random_expansion }
+import ./helpers {
+  cardioid, is_along, point, power, raised, random_directions, random_expansion, slope,
+}
 
 type Band = Int where 1 <= it <= 5
 type Faintness = Int where 0 <= it <= 4
@@ -81,4 +84,45 @@ test "turning a function only turns its peaks, and keeps its extremes" (
     // On a ridge that's nearly level, a direction has only about half of a value's digits.
     expect is_along(after[i].direction, turn.rotate(peak.direction), 1e-4)
   }
+}
+
+type Neighbor = shoulder | ridge | three_way_saddle | top
+
+// It's at a height of 0 where x is `distance`, and is lower than that nearer to the z axis.
+fn neighbor_at(neighbor: Neighbor, distance: F64) -> Expansion {
+  (x, y) = (raised(slope(vec3(1.0, 0.0, 0.0)), -distance), slope(vec3(0.0, 1.0, 0.0)))
+  match neighbor {
+    :shoulder => power(x, 3)
+    :ridge => power(x, 2).scaled(-1.0)
+    :three_way_saddle => x.times(power(x, 2).minus(power(y, 2).scaled(3.0)))
+    :top => power(x, 2).plus(power(y, 2)).scaled(-1.0)
+  }
+}
+
+type Hundredths = Int where 2 <= it <= 30
+type Flatness = Int where 1 <= it <= 2
+type Focus = Int where 4 <= it <= 12
+
+// The first cardioid makes a top of height 0 on the z axis, and the second keeps the gap small.
+test "a clear peak is listed beside anything of its own height, however it's turned" (
+  neighbor: Neighbor,
+  hundredths: Hundredths,
+  flatness: Flatness,
+  focus: Focus,
+  seed: u32,
+) {
+  set_time_limit(120s)
+  (up, distance) = (vec3(0.0, 0.0, 1.0), F64(hundredths) / 100.0)
+  product =
+    neighbor_at(neighbor, distance).times(cardioid(flatness, -up)).times(cardioid(focus, up))
+  f = Expansion.from_weights(product.weights)
+  tolerance = 1e-9 * (f.highest().value - f.lowest().value)
+  if circle(up, distance / 2.0, 60).any(at => f.value_at(at) > -10.0 * tolerance) { return }
+
+  angles = random_directions(1, seed)[0] * 3.0
+  turn = Quat.from_euler(:zyx, angles.x, angles.y, angles.z)
+  listed = f.rotated(turn)
+    .peaks()
+    .filter(peak => is_along(peak.direction, turn.rotate(up), distance / 2.0))
+  expect listed is [peak] and is_along(peak.direction, turn.rotate(up), 1e-3)
 }
