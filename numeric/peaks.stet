@@ -13,6 +13,10 @@ import ./terrain { Terrain, tolerance_share }
 // plain, and rounding would decide where on it the peak was.
 const widest_radius = 0.25
 
+// Breaks ties, by up to a tenth of the least fall that counts. It's along no likely axis of
+// symmetry.
+const tilt = vec3(0.036, 0.048, 0.08)
+
 // Highest first. A fall only counts if it's more than `doubt`.
 pub fn of(terrain: Terrain, doubt: F64) -> List<Top> {
   var tops = search.tops(terrain)
@@ -25,25 +29,28 @@ pub fn of(terrain: Terrain, doubt: F64) -> List<Top> {
   // By Bernstein's inequality, nothing falls by the tolerance within a smaller circle.
   least_radius = tolerance_share.sqrt() / F64(terrain.highest_band)
 
-  var peaks = List<Top>(), surveyed = List<(Top, F64)>(), hollows = Hollows { terrain }
-  for i, top in tops {
-    // A ridge has thousands of level tops, and one survey does for all those that it takes in.
-    is_level = top.spread <= fall
-    if is_level and is_covered(top, surveyed, fall) { continue }
+  // A ridge has thousands of level tops. A slight tilt takes them in order along it, so that nearly
+  // all come just after a neighbor that leaves them no room for a circle.
+  in_turn = tops.sorted_by(top => -top.height - fall * top.direction.dot(tilt))
 
-    start = if is_level { max(top.length, least_radius) } else { least_radius }
+  var peaks = List<Top>(), hollows = Hollows { terrain }
+  for i, top in in_turn {
+    start =
+      circle_from(if top.spread <= fall { max(top.length, least_radius) } else { least_radius })
+    room = room_among(top, in_turn[..i], start) else continue
     around = Surroundings.of(terrain, top.direction)
-    low_circle = around.first_low_circle(start, fall)
-    surveyed.push((top, low_circle else widest_radius))
-    radius = low_circle else continue
-    if tops[..i].any(higher => are_within(top, higher, radius)) { continue }
+    radius = around.first_low_circle(start, room, fall) else continue
 
     // A circle that goes right round a small, level ring is low too.
     is_ring = not around.starts_to_fall(least_radius, radius, fall)
       and hollows.any_beside(top, radius, fall)
-    if not is_ring { peaks.push(top) }
+    if is_ring { continue }
+
+    // On a flat top, the tilt may have favored a place that isn't quite the highest.
+    peaks.push_unique(tops.first_where(other => are_within(top, other, radius)) else top)
   }
 
+  peaks.sort_by(peak => -peak.height)
   peaks
 }
 
@@ -51,14 +58,22 @@ fn are_within(a: Top, b: Top, radius: F64) -> Bool {
   (a.direction - b.direction).length_squared() <= radius * radius
 }
 
-// `surveyed` is highest first, and has the radius of each survey.
-fn is_covered(top: Top, surveyed: [(Top, F64)], fall: F64) -> Bool {
-  for _, (other, radius) in reverse surveyed {
-    if other.height - top.height > fall { return false }
-    if are_within(top, other, radius) { return true }
+// The radius of the first circle that's at least this large, or else of the widest.
+fn circle_from(least_radius: F64) -> F64 {
+  var radius = widest_radius
+  while radius / 2.0 >= least_radius { radius /= 2.0 }
+  radius
+}
+
+// The distance to the nearest of the tops that came earlier. There's none if it's within `needed`.
+fn room_among(top: Top, earlier: [Top], needed: F64) -> F64? {
+  var least = F64.infinity()
+  for _, other in reverse earlier {
+    if are_within(top, other, needed) { return none }
+    least = min(least, (top.direction - other.direction).length_squared())
   }
 
-  false
+  least.sqrt()
 }
 
 // The places that are lower than all around. They take a second search, which is seldom needed.
@@ -95,10 +110,9 @@ fn Surroundings.of(terrain: Terrain, middle: Vec3<F64>) -> Surroundings {
 }
 
 // The radius of the smallest circle that's low all the way round.
-fn Surroundings.first_low_circle(self, least_radius: F64, fall: F64) -> F64? {
-  var radius = widest_radius
-  while radius / 2.0 >= least_radius { radius /= 2.0 }
-  while radius <= widest_radius {
+fn Surroundings.first_low_circle(self, start: F64, room: F64, fall: F64) -> F64? {
+  var radius = start
+  while radius <= widest_radius and radius < room {
     if @falls_all_round(radius, fall) { return radius }
     radius *= 2.0
   }

@@ -67,19 +67,19 @@ type Cell {
   is_swapped: Bool = false,  // Whether its s is the square's t.
 }
 
-fn Cell.top_at(self, square: Square, s: F64, t: F64) -> Top {
+fn Cell.direction_at(self, square: Square, s: F64, t: F64) -> Vec3<F64> {
   (along, across) = (@s_middle + s * @s_scale, polynomial.value_at(@t_middle, s) + t * @t_scale)
-  line = patch.line_at(@series, t)
+  if @is_swapped { square.direction_at(across, along) } else { square.direction_at(along, across) }
+}
+
+fn Cell.top_at(self, square: Square, s: F64, t: F64) -> Top {
+  (direction, line) = (@direction_at(square, s, t), patch.line_at(@series, t))
+  far_end = @direction_at(square, if s > 0.0 { -1.0 } else { 1.0 }, t)
   Top {
-    direction: if @is_swapped {
-      square.direction_at(across, along)
-    } else {
-      square.direction_at(along, across)
-    },
+    direction,
     height: polynomial.value_at(line, s),
     spread: 2.0 * variation(line),
-    // A degree of longitude may be shorter than one of latitude.
-    length: @s_scale * square.half_width / 2.0,
+    length: (far_end - direction).length(),
   }
 }
 

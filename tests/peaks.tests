@@ -3,8 +3,8 @@ import math { tau }
 import vectors { vec3 }
 import extra/space { Quat }
 import ./helpers {
-  cardioid, fitted_constant, is_along, point, power, raised, random_directions, random_expansion, ridge,
-  slope, two_talkers,
+  cardioid, fitted_constant, is_along, point, power, raised, random_directions, random_expansion,
+  ridge, slope, two_talkers,
 }
 
 const axis = vec3(1.0, 2.0, 3.0)
