@@ -44,8 +44,7 @@ pub fn Expansion.peaks(self, at_least: F64? = none) -> List<Peak> fails Problem 
   terrain = @terrain() else return []
   if @is_constant_but_for_rounding() { return [] }
 
-  // An error in the mean moves no peak.
-  doubt = max(@trim().doubt(typical_value(@noise[1..])), value_rounding * @mean().abs())
+  doubt = max(noises.least_fall(@noise, @trim()), value_rounding * @mean().abs())
   found = summits.of(terrain, doubt / terrain.scale).map(top => {
     Peak { value: @mean() + terrain.scale * top.height, direction: top.direction }
   })

@@ -14,7 +14,7 @@ const min_visibility = 1e-8
 // It's also refused if rounding could hide a peak that falls by this share of its spread, or by
 // that share of the samples' range. The second matters where a fit swings far beyond its samples.
 const max_spread_share = 1e-2
-const max_range_share = 1.0 / 3.0
+const max_range_share = 0.1
 
 // Without smoothing, it's refused if its root mean square is over this many times every sample.
 const max_swing = 10.0
@@ -92,8 +92,8 @@ fn fit_error(found: Expansion, samples: [Sample], misfit: F64, visibility: F64) 
   // this, in trials of up to 2 million.
   rounding = F64.epsilon() * (10.0 + F64(samples.size).sqrt() / 3.0)
 
-  // A peak has to beat the noise of all the weights together, and each is about 1.5 times its size.
-  doubt = rounding * twice * 1.5 * F64(found.highest_band + 1)
+  // This is about what the misfit adds to `noises.least_fall`.
+  doubt = rounding * twice * (4.0 * pi).sqrt()
   spread = misfit + typical_value(found.weights[1..])
   limit = min(max_spread_share * spread, max_range_share * range_of(samples))
 

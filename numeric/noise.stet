@@ -139,6 +139,16 @@ pub fn likely_error(noise: [F64], trim: Trim) -> F64 {
   likely_share * trim.doubt(typical_value(noise))
 }
 
+// How far the ground has to fall round a peak. An error in the mean moves no peak. Each other
+// weight's noise is far more than the whole real error, so it would only hide peaks to add them up.
+pub fn least_fall(noise: [F64], trim: Trim) -> F64 {
+  require noise.size > 0
+
+  var largest = 0.0
+  for error in noise[1..] { largest = max(largest, error.abs()) }
+  trim.doubt(largest / 2.0)
+}
+
 // Whether every band but the constant one could be noise.
 pub fn could_explain_variation(
   noise: [F64],

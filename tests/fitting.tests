@@ -391,3 +391,27 @@ test "samples that agree are fitted, however slight the smoothing" {
   f = fit(samples, 2, each(1e-8, 1e-15)).expansion
   expect f.mean().is_near(1.0, 1e-7) and f.peaks().is_empty()
 }
+
+// Every function that's the same all round the axis has level ridges, and its peaks on that axis.
+test "rounding makes no peak on the ridges of a bunched fit" (
+  slightness: Quarters,
+  repeats: FitBand,
+  highest_band: FitBand,
+  seed: Int,
+) {
+  set_time_limit(120s)
+  angles = random_directions(1, seed)[0] * 3.0
+  tilt = Quat.from_euler(:zyx, angles.x, angles.y, angles.z)
+  var samples = List<Sample>()
+  for (z, value) in [(-0.5, 0.0), (-0.4, 0.5), (-0.4, 1.5), (0.5, 0.0)] {
+    for sample in ring_of(12, 0.0) {
+      direction = tilt.rotate(Direction { ..sample.direction, z })
+      samples += List.filled(repeats.pow(3), Sample { direction, value })
+    }
+  }
+
+  smoothing = F64(0.1).pow(F64(slightness) / 4.0)
+  f = fit(samples, highest_band + 2, smoothing).expansion catch :underdetermined { return }
+  pole = tilt.rotate(vec3(0.0, 0.0, 1.0))
+  expect f.peaks().all(peak => peak.direction.dot(pole).abs() > 0.999)
+}

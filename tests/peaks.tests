@@ -243,3 +243,20 @@ test "a round top near a shoulder of the same height is listed, however it's tur
     expect are_peaks(peaks[..1], [(0.000108, vec3(0.999868, 0.0, -0.016236))], 1e-6)
   }
 }
+
+type GlareBand = Int where 1 <= it <= 12
+type Brightness = Int where 6 <= it <= 13
+
+test "rounding makes no peak on a ring, whatever glare swamped it" (
+  band: GlareBand,
+  brightness: Brightness,
+  is_product: Bool,
+  seed: u32,
+) {
+  set_time_limit(120s)
+  glare = random_expansion(band, seed).scaled(F64(10).powi(brightness))
+  swamped = ridge(axis, 0.6, 2).plus(glare)
+  expect (if is_product { swamped.times(Expansion.constant(1.0)) } else { swamped }).minus(glare)
+    .peaks()
+    .is_empty()
+}
