@@ -18,7 +18,8 @@
 8. No direction is higher than the highest value that I'm given, or lower than the lowest, beyond
    the tolerance. That's a billionth of the gap between the two, or the function's rounding if
    that's more.
-9. Every peak that I'm given is really there, and turning my function only turns its peaks.
+9. Every peak that I'm given is really there, and turning my function only turns its peaks. Every
+   clear peak is listed, however my function is turned. README.md says how slight or flat one can be.
 10. A cured function keeps my total, and is nowhere below my floor, beyond the tolerance.
 11. When I add the package to my program as README.md says, or update to it, it's accepted as ready
     at the first try.
@@ -37,9 +38,10 @@
   The caller can choose another share.
 - Whatever the share, there's no direction once cancelling has left band 1 at about 1e-12 of what it
   was made from, or one product or several have left it at about 1e-10 of their operands' product.
-  A product has none if one operand is nothing but such noise, even once it's normalized.
+  A product has none if one operand is nothing but such noise.
 - Once a product is normalized, a lean or a fall of over a hundredth of its amplitude only has to
-  beat a thousandth of the estimate of rounding.
+  beat a thousandth of the estimate of rounding. That takes operands whose integrals were more than
+  rounding, so normalizing never helps what's left after cancelling.
 - A heading's share is of all of band 1, and not just of its part across up. So no share rules out a
   lean for being steep.
 - Two functions are equal if their weights are, though only one of them may have a direction.

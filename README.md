@@ -54,8 +54,8 @@ demo/main.stet is a longer example that draws its skies in the terminal. Build i
 - **A fit with no smoothing is refused if its root mean square over the sphere is more than ten times the largest absolute value among its samples.** It fails with `:underdetermined`, as do samples that are too few or too bunched in other ways.
 - **Smoothing is the way out.** Any amount above 0 lifts that rule. It takes a real amount to calm the swings, and 1e-4 is a gentle one.
 - **An accepted fit can still be far off where there are no samples,** and so can its mean, its extremes and its direction. `rms_error` only says how close it is at the samples.
-- **How slight a peak or a lean can be.** Bunched samples magnify rounding, and a peak is left out if it falls by less than the estimate of that. For samples that are spread well, it's about 1e-10 of the fit's variation, and 1e-13 of its mean for each band. For a ring of 36 in band 1, it's about 1e-9 of the `rms_error` with a smoothing of 1e-4, and 4e-3 of it with 1e-12. A lean, or its level part for a heading, is left out if its root mean square is under that estimate, and is given if it's over twice that.
-- **If rounding could hide a plain answer, the fit is refused,** as `:underdetermined`. So the estimate is never much over a hundredth of the fit's spread, which is its `rms_error` plus its root mean square about its mean, or over a third of the samples' range. The exception is a share of its whole size, mean and all, of up to about 2e-6 for each band. A smoothing of 1e-9 is enough to be accepted, for up to 10,000 samples and band 64.
+- **How slight a peak or a lean can be.** A peak is left out if it falls by less than the estimate of the fit's rounding, which bunched samples magnify. For samples that are spread well, that's about 1e-10 of the fit's variation, or 1e-12 of its mean, so the usual tolerance decides. For a ring of 36 in band 1, it's about 2e-9 of the `rms_error` with a smoothing of 1e-4, and 5e-3 of it with 1e-12. A lean, or its level part for a heading, may be left out if its root mean square is under twice that estimate.
+- **If rounding could hide a plain answer, the fit is refused,** as `:underdetermined`. So the estimate is at most about a hundredth of the fit's spread, which is its `rms_error` plus its root mean square about its mean, and a tenth of the samples' range. But it can always be a few millionths of the fit's whole size, mean and all. A smoothing of 1e-9 avoids this refusal, for up to a million samples.
 
 ## Headings
 ```stet
@@ -80,7 +80,7 @@ To follow a talker, blur your belief in each round, multiply it by what you hear
 belief = belief.blurred(:gaussian(100.0)).times_up_to(heard, 20).kept
 belief = belief.scaled(1.0 / belief.integral())
 ```
-- After a move, the new beam grows from the belief's faint far side, and rounding grows with it. So there may be no direction or peak until rounding has moved the beam by no more than about a thousandth of a radian. With a `:gaussian(2.0)` for `heard`, this tracker has its direction within 20 rounds of any move. One whose far side is all rounding waits longer: about 35 rounds with a `:gaussian(8.0)` in band 32, and over 60 with a blur of sharpness 400.
+- After a move, the new beam grows from the belief's faint far side, and rounding grows with it. So there may be no direction or peak until that has died down, usually to under a thousandth of a radian. With a `:gaussian(2.0)` for `heard`, this tracker had its direction within 20 rounds of every move that was tried. One whose far side is all rounding waits longer: about 35 rounds with a `:gaussian(8.0)` in band 32, and over 60 with a blur of sharpness 400.
 - **Scale to an integral or a mean of 1.** `scaled` recognizes those, and knows that they remove any error in a product's scale. An energy of 1 does too, until a swing is so hard that rounding could have flipped the belief's sign. After that, or with any other factor, a move can leave it with no direction for good.
 
 ## Highs, lows and ringing
@@ -112,11 +112,11 @@ fn main() {
 
 **`highest` and `lowest`** are never beaten by more than the tolerance. If directions tie, the same call always gives the same one. A function that's constant but for rounding has no direction, and no peaks.
 
-**`peaks`** lists the directions that are higher than all around, highest first. A level ridge isn't a peak.
+**`peaks`** lists the directions that are higher than all around, highest first. A level ridge isn't a peak. Equal tops that are merging count as one, once the pass between them is within the tolerance.
 - To be listed, a peak has to fall by the tolerance all the way round some circle, with nothing higher inside it. The circles' radii are a quarter of a radian, an eighth, and so on down.
 - So a peak may be left out if it's only a few billionths of the gap above the pass to higher ground, or if it's on a ridge or a plain that falls by less than the tolerance within a quarter of a radian. One that's right at that limit may come and go as you turn the function.
 - A top that's flatter than the eighth power of the distance may be left out too. So may a flat top that's within a quarter of a radian of a level ridge of the same height. A tiny ring whose hollow is within the tolerance may count as one flat top.
-- Rounding here is the whole of the estimate that's described at the end of this page. It's about 1e-10 of a new function's variation, or of anything that has since been cancelled, and about 1e-8 of a product in band 32.
+- Rounding here is the estimate that's described at the end of this page, for the weight where it's largest. It's about 1e-10 of a new function's weights, or of any that have since been cancelled. For a product, it's about 1e-9 of its operands' root mean squares multiplied together.
 - A flat top's direction is less exact than its value. It's right to about 1e-5 for a fourth power of the distance, and 1e-2 for an eighth.
 
 **`cured`** applies the least `:gaussian` blur that leaves the function nowhere below the floor, within the tolerance. Its sharpness is within a thousandth of the greatest that would do.
@@ -143,7 +143,7 @@ The searches depend on the function's shape. These times are for random weights,
 | Highest band, L | 2 | 16 | 32 | 128 | Grows as |
 |-|-:|-:|-:|-:|-|
 | `highest`, `lowest` | 0.1 ms, 2 ms | 2 ms, 7 ms | 14 ms, 15 ms | 1.1 s, 1.1 s | L³ |
-| `peaks` | 0.3 ms, 0.2 ms | 18 ms, 0.1 s | 0.2 s, 0.4 s | 35 s, 23 s | L⁴ |
+| `peaks` | 0.2 ms, 0.2 ms | 13 ms, 70 ms | 0.14 s, 0.2 s | 24 s, 11 s | L⁴ |
 | `cured` | 0.5 ms, 7 ms | 14 ms, 60 ms | 40 ms, 0.2 s | 2.4 s, 20 s | L³, for each of a few searches |
 
 A function takes 16 bytes for each weight. `fit_map` makes a second pass if it loses under a millionth of the energy, and its rows² only shows in a tall, narrow map: a pass over 20,000 rows takes a second.
@@ -197,13 +197,13 @@ The rest of the arithmetic is compared with textbook formulas, numerical integra
 - A filter scales each band by its gain, and a blur by its lobe's.
 - A blur strengthens no band beyond rounding, which was tried in every band up to 2200.
 - A fit is the closest to its samples, and one that rounding would decide is refused. One that's accepted keeps its clear peak and its heading, however slight the smoothing.
-- No direction beats `highest` or `lowest`, even on a level or nearly level ridge. Each peak is real, is listed once and in order, and turns with its function, and no clear one is missed. A cure reaches its floor, and a thousandth more sharpness wouldn't. Those were compared with known answers, samples and plain climbs, up to band 64.
+- No direction beats `highest` or `lowest`, even on a level or nearly level ridge. Each peak is real, is listed once and in order, and turns with its function, and no clear one is missed, even as it merges with another or beside a shoulder of its own height. A cure reaches its floor, and a thousandth more sharpness wouldn't. Those were compared with known answers, samples and plain climbs, up to band 64.
 - A heading points the way that the function leans, is the same if up is reversed, and turns with the function and up. Rounding doesn't give one to a function that leans straight up or down.
 - The dominant direction is right, and rounding doesn't give a function one. Each weight carries an estimate of its rounding error, so that also holds when large functions cancel, at once or in stages, when the bands that hid the noise are dropped, and when a fit or a run of products magnifies it. Thousands of steps of a running mean or a wave don't lose a real direction, and nor do hundreds of products that sharpen a beam.
-- A tracker finds its talker again after each move, which was tried over thousands of rounds in bands 16 to 28. One that starts from rounding alone finds nothing.
+- A tracker finds its talker again after each move, which was tried over thousands of rounds in bands 16 to 28. One that starts from what's left after cancelling finds nothing.
 
 That estimate isn't a bound, and it has these limits:
-- **It can miss noise, rarely.** It's made of errors that look random and are far too large, and those can cancel by luck, as they did once in 20 million tries. It also falls behind an error in a function's scale after some 35 squarings in a row, since it can't always tell whether you normalized them.
+- **It can miss noise, rarely.** It's made of errors that look random and are far too large, and those can cancel by luck, as they did once in 20 million tries. A tracker that's swinging and a fit that's close to being refused leave less room for luck. It also falls behind an error in a function's scale after some 35 squarings in a row, since it can't always tell whether you normalized them.
 - **It can outgrow a real lean in a long loop.** That happens if the loop is chaotic, or is only kept stable by numbers that you read from the function, since those carry no estimate. The exception is normalizing a product, as under Tracking. So a loop that multiplies by a lobe and subtracts `Expansion.constant(f.mean())` can lose its direction after a few hundred rounds. Subtract `f.truncated(0).kept` instead, or start the estimate again with `Expansion.from_weights(f.weights)`.
 - **A heading shares those limits,** and a steep lean's is the first to be hidden.
 - **The searches share those limits.** Once the estimate has outgrown a function, its extremes have the right values but no direction, and it has no peaks. When it's a thousand times a dip, `cured` takes that dip for rounding. And since `cured` leaves less room for luck, it mistook rounding for a real dip or a low mean in about 1 of 4,000 tries, where constants or slopes had cancelled to nothing.
