@@ -46,7 +46,7 @@ fn answer_alike(f: Expansion, expected: Expansion) -> Bool {
 type Band = Int where 18 <= it <= 20
 type Detours = Int where 0 <= it <= 2
 
-// The last move is right across the room, which is the hardest. test/long_tracking.stet tries more.
+// The last move is right across the room, which is the hardest. test/tracking.stet tries more.
 test "after any moves, a tracker answers as if its talker had always been there" (
   band: Band,
   norm: Norm,

@@ -1,8 +1,8 @@
-// Runs trackers for thousands of rounds, while their talkers move.
+// Checks of trackers whose talkers move.
 import harmonics { Direction, Expansion }
 import random
 import vectors { vec3 }
-import ./support/checks { check }
+import ./checks { check }
 
 const up = vec3(0.0, 0.0, 1.0)
 const far_side = vec3(-1.0, 0.0, 0.0)
@@ -22,9 +22,9 @@ fn miss(found: Direction?, talker: Direction = far_side) -> F64 {
   (direction - talker).length()
 }
 
-fn check_directions() {
+pub fn check_directions(rounds: Int) {
   var belief = Expansion.constant(1.0), worst = 0.0
-  for round in 1..=3000 {
+  for round in 1..=rounds {
     belief = after_round(belief, crossing(round), 20)
     if round >= 40 {
       worst = max(worst, max(miss(belief.heading(up)), miss(belief.dominant_direction())))
@@ -42,18 +42,18 @@ fn check_directions() {
   check("the worst heading or dominant direction", worst, 5e-7)
 }
 
-fn check_cure() {
+pub fn check_cure(rounds: Int) {
   var belief = Expansion.constant(1.0)
-  for round in 1..=3000 { belief = after_round(belief, crossing(round), 24) }
+  for round in 1..=rounds { belief = after_round(belief, crossing(round), 24) }
   sharpness = belief.cured(0.05).sharpness else panic("it needed a cure")
   check("a cure's sharpness", sharpness - 0.45985, 0.00025)
 }
 
 // Each long stay follows some short ones, which leave no time to settle. Half of the moves are
 // right across the room.
-fn check_moves(band: Int) {
+pub fn check_moves(band: Int, moves: Int) {
   var rng = random.new(band), belief = Expansion.constant(1.0), talker = far_side, worst = 0.0
-  for move in 1..=60 {
+  for move in 1..=moves {
     anywhere = vec3(rng.normal(), rng.normal(), rng.normal())
     talker = if rng.below(2) == 0 { -talker } else { anywhere / anywhere.length() }
     is_long = move % 4 == 0
@@ -70,10 +70,4 @@ fn check_moves(band: Int) {
   }
 
   check("the worst direction after a move, in band {band}", worst, 1e-2)
-}
-
-fn main() {
-  check_directions()
-  check_cure()
-  for band in [16, 20, 28] { check_moves(band) }
 }
