@@ -1,5 +1,5 @@
 // Gives the package any numbers at all. It has to refuse them, or else keep its rules.
-import harmonics { Direction, Expansion, Lobe, Sample }
+import harmonics { Direction, Expansion, Lobe, Problem, Sample }
 import math { pi }
 import vectors { vec3 }
 import extra/space { Quat }
@@ -105,12 +105,41 @@ test "any quaternion that's finite and isn't 0 keeps the energy" (parts: [F64; 4
   expect (f.rotated(Quat { parts }).energy() / f.energy()).is_near(1.0, 1e-14)
 }
 
+// What a caller would show for the call's failure.
+fn refusal<T>(call: fn() -> T fails Problem) -> Text {
+  _ = call() catch problem { return "{problem}" }
+  "it wasn't refused"
+}
+
 test "a refusal's message says what was wrong" {
-  var messages = List<Text>()
-  _ = Expansion.from_weights([1.0, 2.0]) catch problem { messages.push("{problem}") }
-  _ = harmonics.fit_map([1.0], 1, 3) catch problem { messages.push("{problem}") }
-  expect messages == [
-    "2 weights don't make whole bands, as 1, 4, 9 or 16 would",
-    "that many bands need a map of at least 7 by 7 cells",
-  ]
+  expect refusal(() => Expansion.from_weights([1.0, 2.0]))
+    == "2 weights don't make whole bands, as 1, 4, 9 or 16 would"
+  expect refusal(() => harmonics.fit_map([1.0], 1, 3))
+    == "that many bands need a map of at least 7 by 7 cells"
+  expect refusal(() => Expansion.constant(1.0).rotated(Quat { parts: [0.0; 4] }))
+    == "a quaternion of length 0 isn't a rotation"
+  expect refusal(() => harmonics.fit_map([1.0, 2.0, 3.0], 2, 0))
+    == "the map's values don't make whole rows"
+  expect refusal(() => Expansion.from_weights([1e200]))
+    == "the function's energy is too large for an F64"
+}
+
+test "a fit with two things wrong reports its smoothing, then its count, and then its values" {
+  bad = [Sample { direction: vec3(0.0, 0.0, 1.0), value: F64.nan() }]
+  expect refusal(() => harmonics.fit([], 1, -1.0)) == "smoothing can't be negative"
+  expect refusal(() => harmonics.fit(bad, 1))
+    == "the samples are too few or too bunched for that many bands"
+  expect refusal(() => harmonics.fit(bad, 1, 1e-4)) == "a number is NaN or infinite"
+}
+
+test "another call with two things wrong always reports the same one" {
+  (nan, nowhere) = (F64.nan(), vec3(0.0, 0.0, 0.0))
+  expect refusal(() => Expansion.from_weights([nan, 1.0]))
+    == "2 weights don't make whole bands, as 1, 4, 9 or 16 would"
+  expect refusal(() => harmonics.fit_map([nan], 1, 1))
+    == "that many bands need a map of at least 3 by 3 cells"
+  expect refusal(() => Expansion.from_lobe(:cone(4.0), nowhere, 1))
+    == "a vector of length 0 has no direction"
+  expect refusal(() => Expansion.constant(1.0).rotated_about(nowhere, nan))
+    == "a number is NaN or infinite"
 }
