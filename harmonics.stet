@@ -17,7 +17,7 @@ import ./numeric/energy {
   amplitude_of, are_finite, are_moderate, are_within, energy_of, typical_value,
 }
 import ./numeric/grid
-import ./numeric/layout { band_start, weight_count }
+import ./numeric/layout { band_in, weight_count }
 import ./numeric/least_blur
 import ./numeric/least_squares { LeastSquares }
 import ./numeric/level
@@ -25,7 +25,7 @@ import ./numeric/noise as noises { Origin }
 import ./numeric/patterns { each_pattern }
 import ./numeric/peaks as summits
 import ./numeric/product
-import ./numeric/rotation { Turns, rotate_band }
+import ./numeric/rotation { Turns, rotate_band, rotate_bands }
 import ./numeric/search
 import ./numeric/terrain { Terrain, tolerance_share }
 import ./problem
@@ -224,7 +224,7 @@ pub fn Expansion.band(self, band: Band) -> [F64] {
 
   claim identical(result, @weights[band * band..][..2 * band + 1])
 
-  @weights[band_start(band)..weight_count(band)]
+  band_in(@weights, band)
 }
 
 pub fn Expansion.value_at(self, direction: Direction) -> F64 fails Problem {
@@ -480,37 +480,16 @@ pub fn Expansion.rotated(self, rotation: Quat<F64>) -> Expansion fails Problem {
 
   claim succeeds
     == (is_rotation(rotation)
-      and energy_of(turned(@highest_band, @weights, Turns.of(unit_rotation(rotation)))).is_finite())
+      and energy_of(rotate_bands(@highest_band, @weights, Turns.of(unit_rotation(rotation))))
+        .is_finite())
 
   turns = Turns.of(unit_rotation(rotation))
   checked(
     @highest_band,
-    turned(@highest_band, @weights, turns),
-    turned(@highest_band, @noise, turns),
+    rotate_bands(@highest_band, @weights, turns),
+    rotate_bands(@highest_band, @noise, turns),
     @origin,
   )
-}
-
-fn turned(highest_band: Band, weights: [F64], turns: Turns) -> List<F64> {
-  require weights.size == weight_count(highest_band)
-
-  claim result.size == weights.size
-  claim every band in 0..=highest_band {
-    identical(
-      result[band_start(band)..weight_count(band)],
-      rotate_band(band, weights[band_start(band)..weight_count(band)], turns)[..],
-    )
-  }
-
-  var moved = List<F64>()
-  moved.reserve(weights.size)
-  for band in 0..highest_band + 1 {
-    invariant moved.size == band * band
-
-    moved.append(rotate_band(band, weights[band_start(band)..weight_count(band)], turns))
-  }
-
-  moved
 }
 
 // Turns the function by an angle in radians, counterclockwise as seen from the tip of the axis.
@@ -591,8 +570,8 @@ fn Expansion.with_gains(self, gains: [F64], are_rough: Bool) -> Expansion fails 
     invariant if @is_safe() and are_within(gains, safe_size) { are_moderate(weights) }
 
     check_finite(gain)
-    for edit weight in weights[band_start(band)..weight_count(band)] { weight *= gain }
-    for edit error in noise[band_start(band)..weight_count(band)] { error *= gain }
+    for edit weight in band_in(edit weights, band) { weight *= gain }
+    for edit error in band_in(edit noise, band) { error *= gain }
   }
 
   if are_rough { noises.add_rounding(edit noise, @highest_band, @weights) }

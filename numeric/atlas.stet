@@ -7,16 +7,19 @@
 import math { pi }
 import vectors { Vec3, vec3 }
 import extra/space { Quat }
-import ./layout { Band, band_start, index_of, weight_count }
+import ./layout { Band, index_of, weight_count }
 import ./patch { Patch }
 import ./polynomial { Polynomial, combination, term_count }
 import ./product { each_link }
-import ./rotation { Turns, rotate_band }
+import ./rotation { Turns, rotate_bands }
 
 // The most that the finest wave's phase changes from a square's middle to its edge, in radians. The
 // series is then right to about 1e-13, even where s and t are beyond 1 by `margin`.
 const max_phase = 0.75
 pub const margin = 0.25
+
+// Takes (x, y, z) to (-x, z, y), which is its own inverse.
+const strip_turn = Quat { parts: [0.0, F64(0.5).sqrt(), F64(0.5).sqrt(), 0.0] }
 
 // `theta` is the angle of its middle from the z axis, and `phi` is the angle around that axis.
 pub data Square { is_turned: Bool, theta: F64, phi: F64, half_width: F64 }
@@ -40,8 +43,10 @@ pub inline fn each_square(highest_band: Band, weights: [F64], visit: fn(Square, 
 
   count = wave_count(highest_band)
   for is_turned in [false, true] {
-    terms =
-      fourier_terms(highest_band, if is_turned { turned(highest_band, weights) } else { weights })
+    terms = fourier_terms(
+      highest_band,
+      if is_turned { rotate_bands(highest_band, weights, Turns.of(strip_turn)) } else { weights },
+    )
     for row in 0..rows {
       theta = pi / 4.0 + F64(2 * row + 1) * half_width
       waves_in_theta = waves_around(theta, half_width, highest_band)
@@ -52,22 +57,6 @@ pub inline fn each_square(highest_band: Band, weights: [F64], visit: fn(Square, 
       }
     }
   }
-}
-
-// Takes (x, y, z) to (-x, z, y), which is its own inverse.
-fn turned(highest_band: Band, weights: [F64]) -> List<F64> {
-  require weights.size == weight_count(highest_band)
-
-  claim result.size == weights.size
-
-  turns = Turns.of(Quat { parts: [0.0, F64(0.5).sqrt(), F64(0.5).sqrt(), 0.0] })
-  var moved = copy weights
-  for band in 0..=highest_band {
-    (start, end) = (band_start(band), weight_count(band))
-    for i, weight in rotate_band(band, weights[start..end], turns) { moved[start + i] = weight }
-  }
-
-  moved
 }
 
 // Wave 2k is the cosine of k times an angle, and wave 2k + 1 is the sine.

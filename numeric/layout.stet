@@ -9,6 +9,13 @@ pub fn weight_count(highest_band: Band) -> Size { (highest_band + 1) * (highest_
 
 pub fn band_start(band: Band) -> Size { band * band }
 
+// The weights of one band, from order -band to order band.
+pub inline fn band_in(weights: [F64], band: Band) -> edit [F64] {
+  require weight_count(band) <= weights.size
+
+  weights[band_start(band)..weight_count(band)]
+}
+
 pub fn index_of(band: Band, order: Int) -> Size {
   require -band <= order <= band
 

@@ -9,7 +9,7 @@
 import math
 import vectors { Vec3 }
 import ../lobe { Lobe }
-import ./layout { band_start, weight_count }
+import ./layout { band_in }
 import ./patterns { each_pattern }
 import ./search
 import ./terrain { Terrain, tolerance_share }
@@ -44,10 +44,7 @@ fn heights_by_band(terrain: Terrain, direction: Vec3<F64>) -> Probe {
 
   var parts = copy terrain.weights
   each_pattern(direction, terrain.highest_band, (i, value) => { parts[i] *= value })
-  List.filled_by(
-    terrain.highest_band + 1,
-    band => math.sum(parts[band_start(band)..weight_count(band)]),
-  )
+  List.filled_by(terrain.highest_band + 1, band => math.sum(band_in(parts, band)))
 }
 
 // The answer is sure if the probes include that blur's lowest and highest.

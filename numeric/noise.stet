@@ -11,7 +11,7 @@
 import math
 import vectors { Vec3 }
 import ./energy { typical_value }
-import ./layout { Band, band_start, weight_count }
+import ./layout { Band, band_in, band_start, weight_count }
 import ./product { multiply }
 
 // The share of band 1 that each step is taken to get wrong. It's some 10,000 roundings, which
@@ -51,15 +51,15 @@ pub fn add_rounding(edit noise: [F64], highest_band: Band, weights: [F64]) {
 
   seed = seed_of(weights)
   for band in 0..=highest_band {
-    (start, end) = (band_start(band), weight_count(band))
-    total = math.sum_of(weights[start..end], weight => weight.abs())
+    part = band_in(weights, band)
+    total = math.sum_of(part, weight => weight.abs())
     size = if band == 1 {
       share_of(total, lean_share)
     } else {
-      share_of(total, other_share / F64(end - start))
+      share_of(total, other_share / F64(part.size))
     }
 
-    add_made_up(edit noise[start..end], weights[start..end], size, seed +% u64(start))
+    add_made_up(edit band_in(edit noise, band), part, size, seed +% u64(band_start(band)))
   }
 }
 
@@ -159,9 +159,8 @@ pub fn could_explain_variation(
   require weights.size == weight_count(highest_band), noise.size == weights.size
 
   for band in 1..=highest_band {
-    (start, end) = (band_start(band), weight_count(band))
-    size = math.sum_of(weights[start..end], weight => weight.abs())
-    if size > trim.doubt(math.sum_of(noise[start..end], error => error.abs())) { return false }
+    size = math.sum_of(band_in(weights, band), weight => weight.abs())
+    if size > trim.doubt(math.sum_of(band_in(noise, band), error => error.abs())) { return false }
   }
 
   true

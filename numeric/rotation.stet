@@ -1,9 +1,9 @@
-// Rotates one band. A turn about z only mixes each cosine with its sine, and a turn about x is a
-// turn about z with the two axes swapped. Every rotation is three such turns.
+// Rotates weights, a band at a time. A turn about z only mixes each cosine with its sine, and a
+// turn about x is a turn about z with the two axes swapped. Every rotation is three such turns.
 
 import vectors { Vec2 }
 import extra/space { Quat }
-import ./layout { Band }
+import ./layout { Band, band_in, weight_count }
 import ./quarter_turn { QuarterTurn }
 
 const sqrt_2 = F64(2).sqrt()
@@ -19,6 +19,25 @@ pub fn Turns.of(rotation: Quat<F64>) -> Turns {
     second: space.direction(second),
     third: space.direction(third),
   }
+}
+
+pub fn rotate_bands(highest_band: Band, weights: [F64], turns: Turns) -> List<F64> {
+  require weights.size == weight_count(highest_band)
+
+  claim result.size == weights.size
+  claim every band in 0..=highest_band {
+    identical(band_in(result, band), rotate_band(band, band_in(weights, band), turns)[..])
+  }
+
+  var moved = List<F64>()
+  moved.reserve(weights.size)
+  for band in 0..highest_band + 1 {
+    invariant moved.size == band * band
+
+    moved.append(rotate_band(band, band_in(weights, band), turns))
+  }
+
+  moved
 }
 
 pub fn rotate_band(band: Band, weights: [F64], turns: Turns) -> List<F64> {

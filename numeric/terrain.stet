@@ -3,7 +3,7 @@
 
 import vectors { Vec3 }
 import ./energy { typical_value }
-import ./layout { Band, band_start, weight_count }
+import ./layout { Band, band_in, weight_count }
 import ./patterns { each_pattern }
 
 // Heights count as the same if they differ by this share of the gap from the lowest to the highest.
@@ -28,10 +28,7 @@ pub fn Terrain.of(highest_band: Band, weights: [F64]) -> Terrain? {
 
   // Bands that are too faint to change any height would only slow a search down.
   var last = highest_band
-  while last > 1
-      and scaled[band_start(last)..weight_count(last)].all(weight => weight.abs() < 1e-20) {
-    last -= 1
-  }
+  while last > 1 and band_in(scaled, last).all(weight => weight.abs() < 1e-20) { last -= 1 }
 
   scaled.truncate(weight_count(last))
   Terrain { highest_band: last, weights: scaled, scale }
@@ -57,7 +54,7 @@ pub fn Terrain.filtered(self, gains: [F64]) -> Terrain? {
 
   var weights = copy @weights
   for band, gain in gains {
-    for edit weight in weights[band_start(band)..weight_count(band)] { weight *= gain }
+    for edit weight in band_in(edit weights, band) { weight *= gain }
   }
 
   Terrain.of(@highest_band, weights)
