@@ -50,7 +50,7 @@ pub fn Expansion.cured(self, floor: F64 = 0.0) -> Cure fails Problem {
 
 // How far rounding may have moved a value.
 fn Expansion.rounding(self) -> F64 {
-  max(noises.likely_error(@noise, @trim()), value_rounding * @amplitude() / (4.0 * pi).sqrt())
+  max(noises.likely_error(@noise, @trim()), value_rounding * @amplitude() / root_area)
 }
 
 // There's none if the function needs no blur.

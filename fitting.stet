@@ -93,7 +93,7 @@ fn fit_error(found: Expansion, samples: [Sample], misfit: F64, visibility: F64) 
   rounding = F64.epsilon() * (10.0 + F64(samples.size).sqrt() / 3.0)
 
   // This is about what the misfit adds to `noises.least_fall`.
-  doubt = rounding * twice * (4.0 * pi).sqrt()
+  doubt = rounding * twice * root_area
   spread = misfit + typical_value(found.weights[1..])
   limit = min(max_spread_share * spread, max_range_share * range_of(samples))
 
@@ -101,7 +101,7 @@ fn fit_error(found: Expansion, samples: [Sample], misfit: F64, visibility: F64) 
   if doubt > max(limit, tolerance_share * size) { return none }
 
   roomy = min(fit_rounding * (once + twice), max_roomy_share * (size + misfit))
-  max(rounding * (once + twice), roomy) * (4.0 * pi).sqrt()
+  max(rounding * (once + twice), roomy) * root_area
 }
 
 fn range_of(samples: [Sample]) -> F64 {

@@ -14,8 +14,10 @@ import vectors { Vec3 }
 import extra/space { Quat }
 import ./lobe as lobes
 import ./numeric/energy {
-  amplitude_of, are_finite, are_moderate, are_within, energy_of, typical_value,
+  amplitude_of, are_finite, are_moderate, are_within, energy_of, root_area, safe_size,
+  typical_value,
 }
+import ./numeric/gains { scale_bands }
 import ./numeric/grid
 import ./numeric/layout { band_in, weight_count }
 import ./numeric/least_blur
@@ -60,9 +62,6 @@ pub Expansion is Equal {
 // What's left of a function after the bands above a limit were dropped. `lost_energy` is the
 // integral of the squared difference between `kept` and the whole function.
 pub data Truncated { kept: Expansion, lost_energy: F64 }
-
-// Any two numbers this size can be added or multiplied, and are proved not to overflow an energy.
-const safe_size = 1e9
 
 // Subtracting still gives several digits of a loss that's this share of the whole energy.
 const faint_share = 1e-6
@@ -168,7 +167,7 @@ pub fn Expansion.constant(value: F64) -> Expansion fails Problem {
   claim if value.abs() <= safe_size { succeeds }
 
   check_finite(value)
-  checked(0, [value * (4.0 * pi).sqrt()], noises.zero(0))
+  checked(0, [value * root_area], noises.zero(0))
 }
 
 // A lobe around an axis, up to a band. Most lobes go on forever, so this says how much was left
@@ -230,9 +229,7 @@ pub fn Expansion.band(self, band: Band) -> [F64] {
 pub fn Expansion.value_at(self, direction: Direction) -> F64 fails Problem {
   claim succeeds == is_direction(direction)
 
-  var total = 0.0
-  each_pattern(unit(direction), @highest_band, (i, value) => { total += @weights[i] * value })
-  total
+  patterns.value_at(@highest_band, @weights, unit(direction))
 }
 
 // The integral of the function's square.
@@ -256,9 +253,9 @@ pub fn Expansion.band_energy(self, band: Band) -> F64 {
 }
 
 // The integral over the whole sphere, whose area is 4pi.
-pub fn Expansion.integral(self) -> F64 { @weights[0] * (4.0 * pi).sqrt() }
+pub fn Expansion.integral(self) -> F64 { @weights[0] * root_area }
 
-pub fn Expansion.mean(self) -> F64 { @weights[0] / (4.0 * pi).sqrt() }
+pub fn Expansion.mean(self) -> F64 { @weights[0] / root_area }
 
 // The integral of the two functions' product, such as the sound that a microphone picks up. It's
 // much quicker than making that product.
@@ -563,19 +560,10 @@ fn Expansion.with_gains(self, gains: [F64], are_rough: Bool) -> Expansion fails 
   claim never fails :bad_lobe
   claim if @is_safe() and are_within(gains, safe_size) { succeeds }
 
-  var weights = copy @weights, noise = copy @noise
-  for band, gain in gains {
-    invariant identical(weights[band * band..], @weights[band * band..])
-    invariant if band > 0 { identical(weights[0], @weights[0] * gains[0]) }
-    invariant if @is_safe() and are_within(gains, safe_size) { are_moderate(weights) }
-
-    check_finite(gain)
-    for edit weight in band_in(edit weights, band) { weight *= gain }
-    for edit error in band_in(edit noise, band) { error *= gain }
-  }
-
+  for gain in gains { check_finite(gain) }
+  var noise = scale_bands(@highest_band, @noise, gains)
   if are_rough { noises.add_rounding(edit noise, @highest_band, @weights) }
-  checked(@highest_band, weights, noise, @origin)
+  checked(@highest_band, scale_bands(@highest_band, @weights, gains), noise, @origin)
 }
 
 // Drops the bands above `limit`, if there are any.

@@ -5,6 +5,13 @@ import math
 
 const lanes = 32
 
+// The square root of the sphere's area. A function's amplitude is this times its root mean square,
+// and its first weight is this times its mean.
+pub const root_area = (4.0 * math.pi).sqrt()
+
+// Any two numbers this size can be added or multiplied, and are proved not to overflow an energy.
+pub const safe_size = 1e9
+
 pub spec fn are_finite(numbers: [F64]) -> Bool {
   every number in numbers { number.is_finite() }
 }
@@ -41,7 +48,7 @@ pub inline fn amplitude_of(weights: [F64], energy: F64) -> F64 {
 
 // The root mean square, over the sphere, of the function that has these weights.
 pub fn typical_value(weights: [F64]) -> F64 {
-  amplitude_of(weights, energy_of(weights)) / (4.0 * math.pi).sqrt()
+  amplitude_of(weights, energy_of(weights)) / root_area
 }
 
 fn faint_amplitude(weights: [F64]) -> F64 {

@@ -3,7 +3,7 @@
 
 import math { pi }
 import vectors { Vec3 }
-import ./layout { Band, index_of }
+import ./layout { Band, index_of, weight_count }
 
 // Above band 1900 or so, a Legendre function can start too small for an F64 and still grow to full
 // size. So a small one is multiplied by `boost` as often as it needs, and counts as 0 meanwhile.
@@ -67,4 +67,13 @@ pub inline fn each_pattern(direction: Vec3<F64>, highest_band: Band, visit: fn(S
     visit(index_of(band, order), value * cos)
     visit(index_of(band, -order), value * sin)
   })
+}
+
+// The value of the function that has these weights, in a direction of length 1.
+pub inline fn value_at(highest_band: Band, weights: [F64], direction: Vec3<F64>) -> F64 {
+  require weights.size == weight_count(highest_band)
+
+  var total = 0.0
+  each_pattern(direction, highest_band, (i, value) => { total += weights[i] * value })
+  total
 }

@@ -3,8 +3,9 @@
 
 import vectors { Vec3 }
 import ./energy { typical_value }
+import ./gains { scale_bands }
 import ./layout { Band, band_in, weight_count }
-import ./patterns { each_pattern }
+import ./patterns
 
 // Heights count as the same if they differ by this share of the gap from the lowest to the highest.
 pub const tolerance_share = 1e-9
@@ -42,9 +43,7 @@ pub fn Terrain.upside_down(self) -> Terrain {
 pub fn Terrain.typical_height(self) -> F64 { typical_value(@weights) }
 
 pub fn Terrain.height_at(self, direction: Vec3<F64>) -> F64 {
-  var total = 0.0
-  each_pattern(direction, @highest_band, (i, value) => { total += @weights[i] * value })
-  total
+  patterns.value_at(@highest_band, @weights, direction)
 }
 
 // Multiplies each band by a gain. The result has a scale of its own, which is relative to this
@@ -52,10 +51,5 @@ pub fn Terrain.height_at(self, direction: Vec3<F64>) -> F64 {
 pub fn Terrain.filtered(self, gains: [F64]) -> Terrain? {
   require gains.size == @highest_band + 1
 
-  var weights = copy @weights
-  for band, gain in gains {
-    for edit weight in band_in(edit weights, band) { weight *= gain }
-  }
-
-  Terrain.of(@highest_band, weights)
+  Terrain.of(@highest_band, scale_bands(@highest_band, @weights, gains))
 }
