@@ -11,7 +11,7 @@ pub data Cure { expansion: Expansion, sharpness: F64?, difference_energy: F64 }
 //
 // A blur keeps the mean, so this fails with `:mean_below_floor` if that's too low.
 pub fn Expansion.cured(self, floor: F64 = 0.0) -> Cure fails Problem {
-  spec is_too_low = floor - @mean() > @rounding()
+  spec is_too_low = floor - @mean() > @noisy().likely_error()
 
   claim if not floor.is_finite() { fails :not_finite }
   claim if floor.is_finite() and is_too_low {
@@ -39,7 +39,7 @@ pub fn Expansion.cured(self, floor: F64 = 0.0) -> Cure fails Problem {
   }
 
   check_finite(floor)
-  if floor - @mean() > @rounding() { fail :mean_below_floor(@mean()) }
+  if floor - @mean() > @noisy().likely_error() { fail :mean_below_floor(@mean()) }
 
   sharpness = @sharpness_to_reach(floor)
     else return Cure { expansion: self, sharpness: none, difference_energy: 0.0 }
@@ -48,22 +48,18 @@ pub fn Expansion.cured(self, floor: F64 = 0.0) -> Cure fails Problem {
   Cure { expansion, sharpness, difference_energy: expansion.minus(self).energy() }
 }
 
-// How far rounding may have moved a value.
-fn Expansion.rounding(self) -> F64 {
-  max(noises.likely_error(@noise, @trim()), value_rounding * @amplitude() / root_area)
-}
-
 // There's none if the function needs no blur.
 fn Expansion.sharpness_to_reach(self, floor: F64) -> F64? {
   terrain = try @terrain()
   clearance = @mean() - floor
   bottom = search.highest(terrain.upside_down())
   dip = terrain.scale * bottom.height - clearance
-  if not (dip > @rounding()) { return none }
+  rounding = @noisy().likely_error()
+  if not (dip > rounding) { return none }
 
   top = search.highest(terrain)
   if dip <= tolerance_share * terrain.scale * (top.height + bottom.height) { return none }
-  if clearance <= @rounding() { return 0.0 }
+  if clearance <= rounding { return 0.0 }
 
   // The rounding may be far less than its estimate, so a blur that's needed doesn't allow for it.
   least_blur.sharpness(terrain, clearance / terrain.scale, [bottom.direction, top.direction])

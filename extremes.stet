@@ -7,10 +7,6 @@ pub data Extreme { value: F64, direction: Direction? }
 
 pub data Peak { value: F64, direction: Direction }
 
-// However exact the weights are, values that differ by this share of their size are taken to be the
-// same. It's some 50 roundings.
-const value_rounding = 1e-14
-
 // The highest value, and a direction that has it. No other is higher by more than a billionth of
 // the gap between the highest and the lowest, or by more than rounding.
 pub fn Expansion.highest(self) -> Extreme {
@@ -42,10 +38,9 @@ pub fn Expansion.peaks(self, at_least: F64? = none) -> List<Peak> fails Problem 
 
   if at_least is some(least) { check_finite(least) }
   terrain = @terrain() else return []
-  if @is_constant_but_for_rounding() { return [] }
+  if @noisy().could_be_constant() { return [] }
 
-  doubt = max(noises.least_fall(@noise, @trim()), value_rounding * @mean().abs())
-  found = summits.of(terrain, doubt / terrain.scale).map(top => {
+  found = summits.of(terrain, @noisy().least_fall() / terrain.scale).map(top => {
     Peak { value: @mean() + terrain.scale * top.height, direction: top.direction }
   })
 
@@ -64,11 +59,6 @@ fn Expansion.extreme_of(self, sought: Terrain?) -> Extreme {
   top = search.highest(terrain)
   Extreme {
     value: @mean() + terrain.scale * top.height,
-    direction: if @is_constant_but_for_rounding() { none } else { top.direction },
+    direction: if @noisy().could_be_constant() { none } else { top.direction },
   }
-}
-
-fn Expansion.is_constant_but_for_rounding(self) -> Bool {
-  noises.could_explain_variation(@noise, @highest_band, @weights, @trim())
-    or typical_value(@weights[1..]) < value_rounding * @mean().abs()
 }

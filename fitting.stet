@@ -69,7 +69,7 @@ pub fn fit(samples: [Sample], highest_band: Band, smoothing: F64 = 0.0) -> Fit f
   }
 
   (weights, response) = equations.solve(even_response * min_visibility) else fail :underdetermined
-  found = checked(highest_band, weights, noises.zero(highest_band))
+  found = checked(highest_band, weights, Noise.zero(highest_band))
   size = typical_value(found.weights)
   if smoothing == 0.0 and not samples.any(sample => size <= max_swing * sample.value.abs()) {
     fail :underdetermined
@@ -78,7 +78,7 @@ pub fn fit(samples: [Sample], highest_band: Band, smoothing: F64 = 0.0) -> Fit f
   misfit = rms_error(found, samples)
   error = fit_error(found, samples, misfit, response / even_response) else fail :underdetermined
   var noise = copy found.noise
-  noises.add_to_all(edit noise, found.weights, error)
+  noise.add_to_all(found.weights, error)
   Fit { expansion: Expansion { ..found, noise }, rms_error: misfit }
 }
 
@@ -92,7 +92,7 @@ fn fit_error(found: Expansion, samples: [Sample], misfit: F64, visibility: F64) 
   // this, in trials of up to 2 million.
   rounding = F64.epsilon() * (10.0 + F64(samples.size).sqrt() / 3.0)
 
-  // This is about what the misfit adds to `noises.least_fall`.
+  // This is about what the misfit adds to `Noisy.least_fall`.
   doubt = rounding * twice * root_area
   spread = misfit + typical_value(found.weights[1..])
   limit = min(max_spread_share * spread, max_range_share * range_of(samples))
@@ -165,8 +165,8 @@ pub fn fit_map(values: [F64], columns: Size, limit: Band) -> Truncated fails Pro
 
   (weights, energy) = grid.project(values, columns, limit)
   if not energy.is_finite() { fail :too_large }
-  var noise = noises.zero(limit)
-  noises.add_to_all(edit noise, weights, fit_rounding * amplitude_of(values, energy))
+  var noise = Noise.zero(limit)
+  noise.add_to_all(weights, fit_rounding * amplitude_of(values, energy))
   kept = checked(limit, weights, noise)
   lost_energy = shortfall(kept, energy, () => grid.misfit(values, columns, limit, kept.weights))
   Truncated { kept, lost_energy }

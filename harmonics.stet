@@ -14,16 +14,16 @@ import vectors { Vec3 }
 import extra/space { Quat }
 import ./lobe as lobes
 import ./numeric/energy {
-  amplitude_of, are_finite, are_moderate, are_within, energy_of, root_area, safe_size,
-  typical_value,
+  amplitude_of, are_finite, are_moderate, are_within, energy_of, integral_of, mean_of, root_area,
+  safe_size, typical_value,
 }
 import ./numeric/gains { scale_bands }
 import ./numeric/grid
-import ./numeric/layout { band_in, weight_count }
+import ./numeric/layout { band_in, lean_of, weight_count }
 import ./numeric/least_blur
 import ./numeric/least_squares { LeastSquares }
 import ./numeric/level
-import ./numeric/noise as noises { Origin }
+import ./numeric/noise { Noise, Noisy }
 import ./numeric/patterns { each_pattern }
 import ./numeric/peaks as summits
 import ./numeric/product
@@ -44,9 +44,8 @@ pub type Expansion {
   pub readonly highest_band: Band,
   pub readonly weights: List<F64>,
   total_energy: F64,
-  noise: List<F64>,  // Stands for each weight's rounding error, as numeric/noise.stet explains.
-  origin: Origin,
-} where weights.size == weight_count(highest_band), noise.size == weights.size
+  noise: Noise,  // The estimate of each weight's rounding error.
+} where weights.size == weight_count(highest_band), noise.errors.size == weights.size
   // No NaN or infinity ever gets in. A call that would overflow fails with `:too_large`.
   claim are_finite(@weights)
   claim @total_energy.is_finite() and @total_energy >= 0.0
@@ -67,13 +66,9 @@ pub data Truncated { kept: Expansion, lost_energy: F64 }
 const faint_share = 1e-6
 
 // Every result that could overflow is made here. `noise` is its error before it was rounded.
-fn checked(
-  highest_band: Band,
-  take weights: List<F64>,
-  take noise: List<F64>,
-  origin: Origin = :other,
-) -> Expansion fails Problem {
-  require weights.size == weight_count(highest_band), noise.size == weights.size
+fn checked(highest_band: Band, take weights: List<F64>, take noise: Noise) -> Expansion
+    fails Problem {
+  require weights.size == weight_count(highest_band), noise.errors.size == weights.size
 
   claim if energy_of(old weights).is_finite() { succeeds } else { fails :too_large }
   claim if are_moderate(old weights) { succeeds }
@@ -83,14 +78,8 @@ fn checked(
 
   total_energy = energy_of(weights)
   if not total_energy.is_finite() { fail :too_large }
-  noises.add_rounding(edit noise, highest_band, weights)
-  Expansion { highest_band, weights, total_energy, noise, origin }
-}
-
-// Band 1, as a vector.
-fn lean_of(weights: [F64]) -> Direction {
-  [_, y, z, x, ..] = weights else return Vec3 { x: 0.0, y: 0.0, z: 0.0 }
-  Vec3 { x, y, z }
+  noise.add_rounding(highest_band, weights)
+  Expansion { highest_band, weights, total_energy, noise }
 }
 
 fn check_finite(number: F64) fails Problem {
@@ -159,7 +148,7 @@ pub fn Expansion.from_weights(weights: [F64]) -> Expansion fails Problem {
 
   highest_band = layout.highest_band_of(weights.size) else fail :incomplete_band(weights.size)
   for weight in weights { check_finite(weight) }
-  checked(highest_band, copy weights, noises.zero(highest_band))
+  checked(highest_band, copy weights, Noise.zero(highest_band))
 }
 
 // The function that has the same value in every direction.
@@ -167,7 +156,7 @@ pub fn Expansion.constant(value: F64) -> Expansion fails Problem {
   claim if value.abs() <= safe_size { succeeds }
 
   check_finite(value)
-  checked(0, [value * root_area], noises.zero(0))
+  checked(0, [value * root_area], Noise.zero(0))
 }
 
 // A lobe around an axis, up to a band. Most lobes go on forever, so this says how much was left
@@ -192,7 +181,7 @@ fn point_along(axis: Direction, limit: Band) -> Expansion fails Problem {
   claim succeeds
     == (is_direction(axis) and energy_of(pattern_values(unit(axis), limit)).is_finite())
 
-  checked(limit, pattern_values(unit(axis), limit), noises.zero(limit))
+  checked(limit, pattern_values(unit(axis), limit), Noise.zero(limit))
 }
 
 fn pattern_values(direction: Direction, highest_band: Band) -> List<F64> {
@@ -237,8 +226,11 @@ pub fn Expansion.energy(self) -> F64 { @total_energy }
 
 fn Expansion.amplitude(self) -> F64 { amplitude_of(@weights, @total_energy) }
 
-fn Expansion.trim(self) -> noises.Trim {
-  if @origin == :normalized { noises.Trim.for_amplitude(@amplitude()) } else { noises.no_trim }
+// What numeric/noise.stet needs to pass the noise on, or to say what it explains.
+inline fn Expansion.noisy(self) -> Noisy {
+  claim result.highest_band == @highest_band
+
+  Noisy { highest_band: @highest_band, weights: @weights, energy: @total_energy, noise: @noise }
 }
 
 // The energy of some of the weights. They may be added up in another order than the whole was, and
@@ -253,9 +245,9 @@ pub fn Expansion.band_energy(self, band: Band) -> F64 {
 }
 
 // The integral over the whole sphere, whose area is 4pi.
-pub fn Expansion.integral(self) -> F64 { @weights[0] * root_area }
+pub fn Expansion.integral(self) -> F64 { integral_of(@weights) }
 
-pub fn Expansion.mean(self) -> F64 { @weights[0] / root_area }
+pub fn Expansion.mean(self) -> F64 { mean_of(@weights) }
 
 // The integral of the two functions' product, such as the sound that a microphone picks up. It's
 // much quicker than making that product.
@@ -278,7 +270,7 @@ pub fn Expansion.dominant_direction(self, min_share: F64 = 1e-9) -> Direction? {
   claim if result is some(direction) { level.is_unit(direction) }
 
   lean = lean_of(@weights)
-  if noises.could_explain(lean_of(@noise), lean, @trim()) { return none }
+  if @noisy().could_be_rounding(lean) { return none }
   if lean.x.hypot(lean.y).hypot(lean.z) <= min_share * @amplitude() { return none }
 
   proof level.dividing_by_largest(lean)
@@ -310,7 +302,7 @@ pub fn Expansion.heading(self, up: Direction, min_share: F64 = 1e-9) -> Directio
   // The level part of band 1 has to beat all of that band's noise, since the level part of the
   // noise is likelier to cancel by luck.
   level_lean = ahead * lean_of(@weights).dot(ahead)
-  if noises.could_explain(lean_of(@noise), level_lean, @trim()) { return none }
+  if @noisy().could_be_rounding(level_lean) { return none }
 
   proof level.dividing_by_largest(up)
   proof level.level_at_any_length(ahead, up / up.max_abs_component())
@@ -368,16 +360,7 @@ fn Expansion.plus_multiple(self, other: Expansion, factor: F64) -> Expansion fai
     weights[i] += factor * weight
   }
 
-  var noise = copy @noise
-  noise.grow_to(weight_count(highest_band), 0.0)
-  for i, error in other.noise { noise[i] += factor * error }
-
-  // A product keeps its integral in a sum, unless the other's could cancel that.
-  is_product = (@is_product() or other.is_product())
-    and @has_integral()
-    and other.has_integral()
-    and (@weights[0] > 0.0) == (factor * other.weights[0] > 0.0)
-  checked(highest_band, weights, noise, if is_product { :product } else { :other })
+  checked(highest_band, weights, Noise.of_sum(@noisy(), other.noisy(), factor))
 }
 
 // Scaling a product to an integral, a mean or an energy of 1 is taken as normalizing it. That
@@ -393,33 +376,8 @@ pub fn Expansion.scaled(self, factor: F64) -> Expansion fails Problem {
 
   check_finite(factor)
   weights = @weights.map(weight => weight * factor)
-  var noise = @noise.map(error => error * factor), origin = @origin
-  if @scale_error_removed_by(factor) is some(share) {
-    for i, weight in weights { noise[i] -= share * weight }
-    origin = :normalized
-  }
-
-  checked(@highest_band, weights, noise, origin)
+  checked(@highest_band, weights, Noise.of_scaled(@noisy(), factor))
 }
-
-// A factor that normalizes was read from the function, so it shares the error in its scale, and
-// takes that away. Any other factor gives none.
-fn Expansion.scale_error_removed_by(self, factor: F64) -> F64? {
-  if not @is_product() { return none }
-  if is_1(@integral() * factor) or is_1(@mean() * factor) { return @noise[0] / @weights[0] }
-  if not is_1(@amplitude() * factor) { return none }
-
-  // An energy doesn't fix the sign, so rounding mustn't have been able to flip that.
-  share = @as_operand().scale_error()
-  if noises.could_flip_sign(share) { none } else { share }
-}
-
-fn is_1(number: F64) -> Bool { (number - 1.0).abs() <= value_rounding }
-
-// A filter may have taken a product's integral away.
-fn Expansion.is_product(self) -> Bool { @origin != :other and @weights[0] != 0.0 }
-
-fn Expansion.has_integral(self) -> Bool { @is_product() or @weights[0].abs() > @noise[0].abs() }
 
 // The full product, which is exact apart from rounding.
 pub fn Expansion.times(self, other: Expansion) -> Expansion fails Problem {
@@ -431,20 +389,8 @@ pub fn Expansion.times(self, other: Expansion) -> Expansion fails Problem {
       .is_finite()
 
   weights = product.multiply(@highest_band, @weights, other.highest_band, other.weights)
-  noise = noises.of_product(@as_operand(), other.as_operand(), weights)
-  origin: Origin = if @has_integral() and other.has_integral() { :product } else { :other }
-  checked(@highest_band + other.highest_band, weights, noise, origin)
-}
-
-fn Expansion.as_operand(self) -> noises.Operand {
-  claim result.highest_band == @highest_band
-
-  noises.Operand {
-    highest_band: @highest_band,
-    weights: @weights,
-    noise: @noise,
-    amplitude: @amplitude(),
-  }
+  noise = Noise.of_product(@noisy(), other.noisy(), weights)
+  checked(@highest_band + other.highest_band, weights, noise)
 }
 
 // The product, without its bands above `limit`. It takes as long as `times`, since those bands have
@@ -481,12 +427,8 @@ pub fn Expansion.rotated(self, rotation: Quat<F64>) -> Expansion fails Problem {
         .is_finite())
 
   turns = Turns.of(unit_rotation(rotation))
-  checked(
-    @highest_band,
-    rotate_bands(@highest_band, @weights, turns),
-    rotate_bands(@highest_band, @noise, turns),
-    @origin,
-  )
+  weights = rotate_bands(@highest_band, @weights, turns)
+  checked(@highest_band, weights, Noise.of_rotated(@noisy(), turns))
 }
 
 // Turns the function by an angle in radians, counterclockwise as seen from the tip of the axis.
@@ -549,7 +491,7 @@ pub fn Expansion.filtered(self, gain_of: fn(Band) -> F64) -> Expansion fails Pro
   @with_gains(List.filled_by(@highest_band + 1, band => gain_of(band)), are_rough: false)
 }
 
-// A gain is rough if it's only accurate to the rounding of 1, as a cone's is where it changes sign.
+// `are_rough` only matters to the noise.
 fn Expansion.with_gains(self, gains: [F64], are_rough: Bool) -> Expansion fails Problem {
   require gains.size == @highest_band + 1
 
@@ -561,9 +503,8 @@ fn Expansion.with_gains(self, gains: [F64], are_rough: Bool) -> Expansion fails 
   claim if @is_safe() and are_within(gains, safe_size) { succeeds }
 
   for gain in gains { check_finite(gain) }
-  var noise = scale_bands(@highest_band, @noise, gains)
-  if are_rough { noises.add_rounding(edit noise, @highest_band, @weights) }
-  checked(@highest_band, scale_bands(@highest_band, @weights, gains), noise, @origin)
+  weights = scale_bands(@highest_band, @weights, gains)
+  checked(@highest_band, weights, Noise.of_filtered(@noisy(), gains, are_rough))
 }
 
 // Drops the bands above `limit`, if there are any.
@@ -582,9 +523,9 @@ pub fn Expansion.truncated(self, limit: Band) -> Truncated {
   // At the very top of the range, adding up fewer squares in another order can round to infinity.
   low_energy = energy_of(low)
   total_energy = if low_energy.is_finite() { low_energy } else { @total_energy }
-  noise = copy @noise[..count]
+  noise = Noise.of_truncated(@noisy(), highest_band)
   Truncated {
-    kept: Expansion { highest_band, weights: copy low, total_energy, noise, origin: @origin },
+    kept: Expansion { highest_band, weights: copy low, total_energy, noise },
     lost_energy: @energy_of_part(@weights[count..]),
   }
 }

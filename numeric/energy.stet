@@ -1,5 +1,4 @@
-// The sum of the squares of some weights. It's as quick as `math.dot`, but a proof can follow it,
-// and so can tell from a finite sum that every weight is finite.
+// Reads a function's energy, and its other overall sizes, from its weights.
 
 import math
 
@@ -23,6 +22,8 @@ pub spec fn are_within(numbers: [F64], limit: F64) -> Bool {
 // Proofs about rounding stop at 1e60, so this is well short of where an energy really overflows.
 pub spec fn are_moderate(numbers: [F64]) -> Bool { are_within(numbers, 1e20) }
 
+// The sum of the squares. It's as quick as `math.dot`, but a proof can follow it, and so can tell
+// from a finite sum that every weight is finite.
 pub inline fn energy_of(weights: [F64]) -> F64 {
   claim if result.is_finite() { are_finite(weights) }
   claim if are_finite(weights) { result >= 0.0 }
@@ -49,6 +50,18 @@ pub inline fn amplitude_of(weights: [F64], energy: F64) -> F64 {
 // The root mean square, over the sphere, of the function that has these weights.
 pub fn typical_value(weights: [F64]) -> F64 {
   amplitude_of(weights, energy_of(weights)) / root_area
+}
+
+pub inline fn integral_of(weights: [F64]) -> F64 {
+  require weights.size > 0
+
+  weights[0] * root_area
+}
+
+pub inline fn mean_of(weights: [F64]) -> F64 {
+  require weights.size > 0
+
+  weights[0] / root_area
 }
 
 fn faint_amplitude(weights: [F64]) -> F64 {
