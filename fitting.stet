@@ -7,24 +7,9 @@ pub data Sample { direction: Direction, value: F64 }
 // `rms_error` is the root mean square of the differences between `expansion` and the samples.
 pub data Fit { expansion: Expansion, rms_error: F64 }
 
-// A fit is refused if a function of typical size 1 could be smaller than this at the samples. Any
-// amount of it could then be added to the answer, and half of an F64's digits wouldn't show it.
-const min_visibility = 1e-8
-
-// It's also refused if rounding could hide a peak that falls by this share of its spread, or by
-// that share of the samples' range. The second matters where a fit swings far beyond its samples.
-const max_spread_share = 1e-2
-const max_range_share = 0.1
-
-// Without smoothing, it's refused if its root mean square is over this many times every sample.
-const max_swing = 10.0
-
-// The share of its data that a fit is taken to get wrong, before bunched samples magnify that. It's
-// some 1,000 roundings.
-const fit_rounding = 1e-13
-
-// That much room for luck is only left while it comes to under this share of the data.
-const max_roomy_share = 1e-6
+spec fn are_good(samples: [Sample]) -> Bool {
+  every sample in samples { is_direction(sample.direction) and sample.value.is_finite() }
+}
 
 // Finds the function up to `highest_band` that's closest to the samples, by least squares. They can
 // be anywhere and in any order, but the call fails with `:underdetermined` if they're too few or
@@ -38,9 +23,7 @@ pub fn fit(samples: [Sample], highest_band: Band, smoothing: F64 = 0.0) -> Fit f
   claim if succeeds { result.expansion.highest_band == highest_band }
 
   // Whether enough samples are too bunched is for the solver to say, which is only tested.
-  spec is_good = smoothing.is_finite()
-    and smoothing >= 0.0
-    and every sample in samples { is_direction(sample.direction) and sample.value.is_finite() }
+  spec is_good = smoothing.is_finite() and smoothing >= 0.0 and are_good(samples)
   spec needed = if smoothing > 0.0 { 1 } else { (highest_band + 1) * (highest_band + 1) }
 
   claim if not is_good or samples.size < needed { fails }
@@ -53,15 +36,53 @@ pub fn fit(samples: [Sample], highest_band: Band, smoothing: F64 = 0.0) -> Fit f
     }
   }
 
+  check_smoothing(smoothing)
+  check_count(samples.size, highest_band, smoothing)
+  (found, visibility) = solve(samples, highest_band, smoothing)
+  if smoothing == 0.0 { check_swing(found, samples) }
+
+  misfit = rms_error(found, samples)
+  rounding = FitRounding {
+    sample_count: samples.size,
+    visibility,
+    size: typical_value(found.weights),
+    misfit,
+  }
+
+  check_rounding(rounding, found, samples)
+  noise = Noise.of_fit(found.noisy(), rounding)
+  Fit { expansion: Expansion { ..found, noise }, rms_error: misfit }
+}
+
+fn check_smoothing(smoothing: F64) fails Problem {
   check_finite(smoothing)
   if smoothing < 0.0 { fail :negative_smoothing }
-  count = weight_count(highest_band)
-  if samples.size < if smoothing > 0.0 { 1 } else { count } { fail :underdetermined }
+}
+
+// Refuses too few samples. Without smoothing, it takes one for each weight.
+fn check_count(sample_count: Size, highest_band: Band, smoothing: F64) fails Problem {
+  needed = if smoothing > 0.0 { 1 } else { weight_count(highest_band) }
+  if sample_count < needed { fail :underdetermined }
+}
+
+// If a function of typical size 1 could be smaller than this at the samples, any amount of it could
+// be added to the answer, and half of an F64's digits wouldn't show it.
+const min_visibility = 1e-8
+
+// Returns the closest function, and the samples' visibility, which is the least that a function of
+// typical size 1 can be at them. It refuses samples that are too bunched to fix every weight.
+fn solve(samples: [Sample], highest_band: Band, smoothing: F64) -> (Expansion, F64) fails Problem {
+  claim if succeeds { result.0.highest_band == highest_band }
+  claim if are_good(samples) {
+    succeeds or fails :underdetermined or fails :too_large
+  } else {
+    fails
+  }
 
   // This is how large a pattern is over that many samples, if they're evenly spread.
   even_response = (F64(samples.size) / (4.0 * pi)).sqrt()
   var equations = LeastSquares(slope_penalties(highest_band, even_response * smoothing.sqrt()))
-  var factors = List.filled(count, 0.0)
+  var factors = List.filled(weight_count(highest_band), 0.0)
   for sample in samples {
     check_finite(sample.value)
     each_pattern(unit(sample.direction), highest_band, (i, value) => { factors[i] = value })
@@ -69,48 +90,7 @@ pub fn fit(samples: [Sample], highest_band: Band, smoothing: F64 = 0.0) -> Fit f
   }
 
   (weights, response) = equations.solve(even_response * min_visibility) else fail :underdetermined
-  found = checked(highest_band, weights, Noise.zero(highest_band))
-  size = typical_value(found.weights)
-  if smoothing == 0.0 and not samples.any(sample => size <= max_swing * sample.value.abs()) {
-    fail :underdetermined
-  }
-
-  misfit = rms_error(found, samples)
-  error = fit_error(found, samples, misfit, response / even_response) else fail :underdetermined
-  var noise = copy found.noise
-  noise.add_to_all(found.weights, error)
-  Fit { expansion: Expansion { ..found, noise }, rms_error: misfit }
-}
-
-// How much noise each weight of a fit gets. There's none if that could hide a plain answer.
-fn fit_error(found: Expansion, samples: [Sample], misfit: F64, visibility: F64) -> F64? {
-  // Least squares magnifies the rounding of its answer once, and that of its misfit twice.
-  size = typical_value(found.weights)
-  (once, twice) = (size / visibility, misfit / (visibility * visibility))
-
-  // The real error piles up with the samples, and is worst if they repeat. It stayed under half of
-  // this, in trials of up to 2 million.
-  rounding = F64.epsilon() * (10.0 + F64(samples.size).sqrt() / 3.0)
-
-  // This is about what the misfit adds to `Noisy.least_fall`.
-  doubt = rounding * twice * root_area
-  spread = misfit + typical_value(found.weights[1..])
-  limit = min(max_spread_share * spread, max_range_share * range_of(samples))
-
-  // Samples that all agree have no spread, and no peak to hide.
-  if doubt > max(limit, tolerance_share * size) { return none }
-
-  roomy = min(fit_rounding * (once + twice), max_roomy_share * (size + misfit))
-  max(rounding * (once + twice), roomy) * root_area
-}
-
-fn range_of(samples: [Sample]) -> F64 {
-  var low = F64.infinity(), high = -F64.infinity()
-  for sample in samples {
-    (low, high) = (min(low, sample.value), max(high, sample.value))
-  }
-
-  high - low
+  (checked(highest_band, weights, Noise.zero(highest_band)), response / even_response)
 }
 
 // The integral of a pattern's squared slope is l(l + 1), where l is its band.
@@ -123,6 +103,39 @@ fn slope_penalties(highest_band: Band, scale: F64) -> List<F64> {
   }
 
   penalties
+}
+
+const max_swing = 10.0
+
+// Refuses a fit whose root mean square is over `max_swing` times every sample.
+fn check_swing(found: Expansion, samples: [Sample]) fails Problem {
+  size = typical_value(found.weights)
+  if not samples.any(sample => size <= max_swing * sample.value.abs()) { fail :underdetermined }
+}
+
+// A peak is plain if it falls by this share of the fit's spread, or by that share of the samples'
+// range. The second matters where a fit swings far beyond its samples.
+const plain_spread_share = 1e-2
+const plain_range_share = 0.1
+
+// Refuses a fit whose rounding could hide a plain peak.
+fn check_rounding(rounding: FitRounding, found: Expansion, samples: [Sample]) fails Problem {
+  spread = rounding.misfit + typical_value(found.weights[1..])
+  plain_fall = min(plain_spread_share * spread, plain_range_share * range_of(samples))
+
+  // Samples that all agree have no spread, and no peak to hide.
+  if rounding.hidden_fall() > max(plain_fall, tolerance_share * rounding.size) {
+    fail :underdetermined
+  }
+}
+
+fn range_of(samples: [Sample]) -> F64 {
+  var low = F64.infinity(), high = -F64.infinity()
+  for sample in samples {
+    (low, high) = (min(low, sample.value), max(high, sample.value))
+  }
+
+  high - low
 }
 
 fn rms_error(expansion: Expansion, samples: [Sample]) -> F64 fails Problem {
@@ -165,8 +178,7 @@ pub fn fit_map(values: [F64], columns: Size, limit: Band) -> Truncated fails Pro
 
   (weights, energy) = grid.project(values, columns, limit)
   if not energy.is_finite() { fail :too_large }
-  var noise = Noise.zero(limit)
-  noise.add_to_all(weights, fit_rounding * amplitude_of(values, energy))
+  noise = Noise.of_map(limit, weights, amplitude_of(values, energy))
   kept = checked(limit, weights, noise)
   lost_energy = shortfall(kept, energy, () => grid.misfit(values, columns, limit, kept.weights))
   Truncated { kept, lost_energy }

@@ -23,7 +23,7 @@ import ./numeric/layout { band_in, lean_of, weight_count }
 import ./numeric/least_blur
 import ./numeric/least_squares { LeastSquares }
 import ./numeric/level
-import ./numeric/noise { Noise, Noisy }
+import ./numeric/noise { FitRounding, Noise, Noisy }
 import ./numeric/patterns { each_pattern }
 import ./numeric/peaks as summits
 import ./numeric/product

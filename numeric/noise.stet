@@ -69,13 +69,58 @@ pub fn Noise.add_rounding(edit self, highest_band: Band, weights: [F64]) {
 }
 
 // Adds an error of about this size to every weight.
-pub fn Noise.add_to_all(edit self, weights: [F64], size: F64) {
+fn Noise.add_to_all(edit self, weights: [F64], size: F64) {
   require @errors.size == weights.size
 
   claim @errors.size == weights.size
 
   add_made_up(edit @errors, weights, size, stirred(seed_of(weights)))
 }
+
+// The share of its data that a fit is taken to get wrong, before bunched samples magnify that. It's
+// some 1,000 roundings, which leaves room for luck.
+const fit_share = 1e-13
+
+// That room is only left while it comes to under this share of the data.
+const max_room_share = 1e-6
+
+// `amplitude` is that of the whole map, whose dropped detail rounds these weights too.
+pub fn Noise.of_map(highest_band: Band, weights: [F64], amplitude: F64) -> Noise {
+  require weights.size == weight_count(highest_band)
+
+  claim result.errors.size == weights.size
+
+  var noise = Noise.zero(highest_band)
+  noise.add_to_all(weights, fit_share * amplitude)
+  noise
+}
+
+// A fit's noise leaves room for luck where it can, and always covers the real rounding.
+pub fn Noise.of_fit(found: Noisy, rounding: FitRounding) -> Noise {
+  claim result.errors.size == found.weights.size
+
+  magnified = rounding.magnified_size() + rounding.magnified_misfit()
+  with_room = min(fit_share * magnified, max_room_share * (rounding.size + rounding.misfit))
+  var noise = copy found.noise
+  noise.add_to_all(found.weights, max(rounding.real_share() * magnified, with_room) * root_area)
+  noise
+}
+
+// What the rounding of a fit to scattered samples depends on. `size` is the fit's root mean square,
+// and `misfit` is that of its errors at the samples. `visibility` falls from about 1 toward 0 as
+// the samples get more bunched.
+pub data FitRounding { sample_count: Size, visibility: F64, size: F64, misfit: F64 }
+
+// The share of its data that a fit can really get wrong. That piles up with the samples, and is
+// worst if they repeat. It stayed under half of this, in trials of up to 2 million.
+fn FitRounding.real_share(self) -> F64 { F64.epsilon() * (10.0 + F64(@sample_count).sqrt() / 3.0) }
+
+// Least squares magnifies the rounding of its answer once, and that of its misfit twice.
+fn FitRounding.magnified_size(self) -> F64 { @size / @visibility }
+fn FitRounding.magnified_misfit(self) -> F64 { @misfit / (@visibility * @visibility) }
+
+// About how much the misfit's real rounding adds to `Noisy.least_fall`.
+pub fn FitRounding.hidden_fall(self) -> F64 { @real_share() * @magnified_misfit() * root_area }
 
 // ---- How each call passes it on ----
 
