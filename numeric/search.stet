@@ -47,6 +47,13 @@ pub fn tops(terrain: Terrain) -> List<Top> {
   found
 }
 
+// The same for the places that are lower than all around.
+pub fn bottoms(terrain: Terrain) -> List<Top> {
+  var found = tops(terrain.upside_down())
+  for edit bottom in found { bottom.height = -bottom.height }
+  found
+}
+
 // Visits each square as a cell, and then any parts that `visit` adds to the list.
 inline fn each_cell(terrain: Terrain, visit: fn(Square, Cell, edit List<Cell>)) {
   var cells = List<Cell>()
