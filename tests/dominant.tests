@@ -1,34 +1,31 @@
 import harmonics { Direction, Expansion, Lobe }
 import vectors { vec3 }
-import ./helpers { pattern, probes, random_directions }
+import ./helpers { gaussian, is_along, pattern, probes, random_directions }
 
-fn lamp(axis: Direction) -> Expansion { Expansion.from_lobe(:gaussian(10.0), axis, 6).kept }
-
-fn points_along(f: Expansion, axis: Direction) -> Bool {
-  f.dominant_direction() is some(found) and (found - axis / axis.length()).length() < 1e-12
-}
+fn spotlight(axis: Direction) -> Expansion { gaussian(10.0, axis, 6) }
 
 test "a lobe leans along its axis" (seed: Int) {
   for lobe in [Lobe.point, :cone(2.0), :cosine(1.0), :cardioid(0.5), :gaussian(0.01)] {
     for axis in probes(seed) {
-      expect points_along(Expansion.from_lobe(lobe, axis, 3).kept, axis)
+      expect is_along(Expansion.from_lobe(lobe, axis, 3).kept.dominant_direction(), axis, 1e-12)
     }
   }
 }
 
 test "a function leans the same way however faint or bright it is" {
   axis = vec3(1.0, -2.0, 0.5)
-  expect points_along(lamp(axis).scaled(each(1e-300, 1e150)), axis)
+  expect is_along(spotlight(axis).scaled(each(1e-300, 1e150)).dominant_direction(), axis, 1e-12)
 }
 
 test "a function leans away from a dark spot" {
   axis = vec3(1.0, -2.0, 0.5)
-  expect points_along(Expansion.constant(288.0).minus(lamp(axis)), -axis)
+  f = Expansion.constant(288.0).minus(spotlight(axis))
+  expect is_along(f.dominant_direction(), -axis, 1e-12)
 }
 
 test "two lights pull in proportion to their strengths" {
-  both = lamp(vec3(1.0, 0.0, 0.0)).scaled(3.0).plus(lamp(vec3(0.0, 1.0, 0.0)))
-  expect points_along(both, vec3(3.0, 1.0, 0.0))
+  both = spotlight(vec3(1.0, 0.0, 0.0)).scaled(3.0).plus(spotlight(vec3(0.0, 1.0, 0.0)))
+  expect is_along(both.dominant_direction(), vec3(3.0, 1.0, 0.0), 1e-12)
 }
 
 test "zero, a constant and a higher pattern lean nowhere" {
@@ -39,11 +36,11 @@ test "zero, a constant and a higher pattern lean nowhere" {
 
 test "rounding doesn't give balanced lights a direction" (seed: Int) {
   axis = random_directions(1, seed)[0]
-  beam = lamp(axis)
+  beam = spotlight(axis)
   across = axis.unit_perpendicular() else panic("the axis has a length of 1")
   third = 2.0943951023931953
   star = beam.plus(beam.rotated_about(across, third)).plus(beam.rotated_about(across, -third))
-  expect beam.plus(lamp(-axis)).rotated_about(across, 1.0).dominant_direction() is none
+  expect beam.plus(spotlight(-axis)).rotated_about(across, 1.0).dominant_direction() is none
   expect star.dominant_direction() is none
   expect star.times(star).dominant_direction() is none
 }

@@ -3,7 +3,11 @@ import math { pi }
 import random
 import vectors { vec3 }
 import extra/space { Quat }
-import ./helpers { LowBand, are_near, is_along, pattern, random_directions, random_expansion }
+import ./helpers {
+  LowBand, are_near, awkward_rotation, is_along, pattern, random_directions, random_expansion,
+  random_rotation,
+}
+import ./spiral { golden_spiral }
 
 fn sampled(f: Expansion, directions: [Direction]) -> List<Sample> {
   directions.map(direction => Sample { direction, value: f.value_at(direction) })
@@ -186,14 +190,9 @@ test "a tilted ring of sensors is refused, until it's smoothed" {
 }
 
 fn sky() -> List<Sample> {
-  List.filled_by(1000, i => {
-    (z, bearing) = ((F64(i) + 0.5) / 1000.0, F64(i) * pi * (3.0 - F64(5).sqrt()))
-    radius = (1.0 - z * z).sqrt()
-    direction = vec3(radius * bearing.cos(), radius * bearing.sin(), z)
-    Sample {
-      direction,
-      value: rounded((20.0 * (direction.dot(vec3(0.6, 0.0, 0.8)) - 1.0)).exp(), 2),
-    }
+  golden_spiral(1000, lowest_z: 0.0).map(direction => {
+    brightness = (20.0 * (direction.dot(vec3(0.6, 0.0, 0.8)) - 1.0)).exp()
+    Sample { direction, value: rounded(brightness, 2) }
   })
 }
 
@@ -326,19 +325,25 @@ test "any ring that's accepted has its heading and its main peak, however slight
   highest_band: FitBand,
   seed: Int,
 ) {
-  angles = random_directions(1, seed)[0] * 3.0
-  tilt = Quat.from_euler(:zyx, angles.x, angles.y, angles.z)
-  ring = ring_of(count, F64(sharpness)).map(sample => {
-    Sample { direction: tilt.rotate(sample.direction), value: sample.value + F64(offset) }
-  })
-
+  ring = ring_of(count, F64(sharpness))
+    .map(sample => Sample { ..sample, value: sample.value + F64(offset) })
   smoothing = F64(0.1).pow(F64(slightness) / 4.0)
-  f = fit(ring, highest_band, smoothing).expansion catch :underdetermined {
+  expect_lean_and_peak(ring, random_rotation(seed), highest_band, smoothing)
+}
+
+test "a turned ring of 12 that's accepted has its heading and its main peak" {
+  expect_lean_and_peak(ring_of(12, 1.0), awkward_rotation(), 1, F64(0.1).pow(13.5))
+}
+
+// Tilts a ring whose first sample is its highest, and fits that.
+fn expect_lean_and_peak(ring: [Sample], tilt: Quat<F64>, highest_band: FitBand, smoothing: F64) {
+  tilted = ring.map(sample => Sample { ..sample, direction: tilt.rotate(sample.direction) })
+  f = fit(tilted, highest_band, smoothing).expansion catch :underdetermined {
     expect smoothing < 1e-11
     return
   }
 
-  ahead = ring[0].direction
+  ahead = tilted[0].direction
   expect is_along(f.heading(tilt.rotate(vec3(0.0, 0.0, 1.0))), ahead, 1e-3)
   expect f.peaks() is [peak, ..] and is_along(peak.direction, ahead, 1e-2)
 }
@@ -400,8 +405,7 @@ test "rounding makes no peak on the ridges of a bunched fit" (
   seed: Int,
 ) {
   set_time_limit(120s)
-  angles = random_directions(1, seed)[0] * 3.0
-  tilt = Quat.from_euler(:zyx, angles.x, angles.y, angles.z)
+  tilt = random_rotation(seed)
   var samples = List<Sample>()
   for (z, value) in [(-0.5, 0.0), (-0.4, 0.5), (-0.4, 1.5), (0.5, 0.0)] {
     for sample in ring_of(12, 0.0) {

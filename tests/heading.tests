@@ -1,6 +1,8 @@
 import harmonics { Direction, Expansion }
 import vectors { vec3 }
-import ./helpers { LowBand, is_along, point, probes, random_directions, random_expansion }
+import ./helpers {
+  LowBand, is_along, point, probes, random_directions, random_expansion, turned_about,
+}
 
 const z_up = vec3(0.0, 0.0, 1.0)
 
@@ -88,7 +90,7 @@ test "a function that leans straight up or down has no heading, however it's tur
       overhead = point(up, 2).scaled(size)
       expect overhead.dominant_direction() is not none and overhead.heading(up, 0.0) is none
 
-      turned_up = turned(up, axis, 1.0)
+      turned_up = turned_about(up, axis, 1.0)
       expect overhead.rotated_about(axis, 1.0).heading(turned_up, 0.0) is none
     }
   }
@@ -98,7 +100,7 @@ test "a function that leans straight up or down has no heading, however it's tur
 test "a steep lean's heading is level, and turns with the function and up" (seed: Int) {
   [up, other, axis] = random_directions(3, seed) else panic("there are three")
   toward = up.cross(other).normalize() else panic("random directions differ")
-  [turned_up, turned_toward] = [up, toward].map(v => turned(v, axis, 2.0)) else {
+  [turned_up, turned_toward] = [up, toward].map(v => turned_about(v, axis, 2.0)) else {
     panic("there are two")
   }
 
@@ -113,11 +115,6 @@ test "a steep lean's heading is level, and turns with the function and up" (seed
       expect is_along(g.heading(vertical), expected, 1e-14 / tilt)
     }
   }
-}
-
-// Rodrigues' formula, for an axis of length 1.
-fn turned(v: Direction, axis: Direction, angle: F64) -> Direction {
-  v * angle.cos() + axis.cross(v) * angle.sin() + axis * (axis.dot(v) * (1.0 - angle.cos()))
 }
 
 test "any heading is level and has length 1, whatever the numbers" (

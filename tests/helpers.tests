@@ -2,8 +2,10 @@ import harmonics { Direction, Expansion, Sample }
 import math { pi }
 import random
 import vectors { vec3 }
+import extra/space { Quat }
+import ./spiral { golden_spiral }
 
-// Generated bands stay low, so that the tests are quick. High ones are tried by hand.
+// Generated bands stay low, so that the tests are quick. The scripts in test/ try high ones.
 pub type LowBand = Int where 0 <= it <= 7
 
 // A function with about the same weight on every pattern, so that no band's errors can hide.
@@ -26,6 +28,23 @@ pub fn random_directions(count: Size, seed: Int) -> List<Direction> {
     direction = vec3(rng.normal(), rng.normal(), rng.normal())
     direction / direction.length()
   })
+}
+
+pub fn random_rotation(seed: Int) -> Quat<F64> {
+  var rng = random.stream(seed, 2)
+  parts = [rng.normal(), rng.normal(), rng.normal(), rng.normal()]
+  Quat { parts }.normalize() else panic("four random numbers aren't all 0")
+}
+
+// Two generated tests first failed with this turn, so plain tests keep those inputs.
+pub fn awkward_rotation() -> Quat<F64> {
+  Quat.from_euler(:zyx, -0.3740660407805688, 2.9559101987704226, 0.350242050501863)
+}
+
+// Turns a vector by Rodrigues' formula, which the package doesn't use.
+pub fn turned_about(v: Direction, axis: Direction, angle: F64) -> Direction {
+  pole = axis / axis.length()
+  v * angle.cos() + pole.cross(v) * angle.sin() + pole * (pole.dot(v) * (1.0 - angle.cos()))
 }
 
 // Both poles, a point on the equator and a few others.
@@ -52,18 +71,20 @@ pub fn cardioid(exponent: Int, toward: Direction) -> Expansion {
   Expansion.from_lobe(:cardioid(F64(exponent)), toward, exponent).kept
 }
 
+pub fn gaussian(sharpness: F64, toward: Direction, limit: Int) -> Expansion {
+  Expansion.from_lobe(:gaussian(sharpness), toward, limit).kept
+}
+
+// A wide light, in few bands.
+pub fn lamp(toward: Direction) -> Expansion { gaussian(3.0, toward, 4) }
+
 pub fn two_talkers() -> Expansion {
   point(vec3(1.0, 0.0, 0.0), 4).plus(point(vec3(0.0, 1.0, 0.0), 4).scaled(0.8))
 }
 
 // A fit to 200 samples on a spiral, which are all 15.
 pub fn fitted_constant() -> Expansion {
-  samples = List.filled_by(200, i => {
-    (z, angle) = (F64(2 * i - 199) / 200.0, F64(i) * pi * (3.0 - F64(5).sqrt()))
-    radius = (1.0 - z * z).sqrt()
-    Sample { direction: vec3(radius * angle.cos(), radius * angle.sin(), z), value: 15.0 }
-  })
-
+  samples = golden_spiral(200).map(direction => Sample { direction, value: 15.0 })
   harmonics.fit(samples, 6).expansion
 }
 
@@ -71,7 +92,7 @@ pub fn fitted_constant() -> Expansion {
 pub fn is_along(found: Direction?, expected: Direction, tolerance: F64) -> Bool {
   found is some(direction)
     and direction.length().is_near(1.0, 1e-15)
-    and (direction - expected / expected.length()).length() <= tolerance
+    and (direction - expected / expected.length()).length() < tolerance
 }
 
 pub fn power(f: Expansion, exponent: Int) -> Expansion {

@@ -1,15 +1,10 @@
 // Rounding noise must never be given a direction, and a real lean must never be taken for noise.
-import harmonics { Direction, Expansion, Lobe }
+import harmonics { Expansion }
 import math { pi, tau }
 import vectors { vec3 }
-import ./helpers { is_along, pattern, probes, random_directions, random_expansion }
+import ./helpers { gaussian, is_along, lamp, pattern, probes, random_directions, random_expansion }
 
 const axis = vec3(1.0, 2.0, 3.0)
-
-fn leans_along(f: Expansion, expected: Direction, tolerance: F64) -> Bool {
-  f.dominant_direction() is some(lean)
-    and (lean - expected / expected.length()).length() < tolerance
-}
 
 test "what's left after subtracting a full turn leans nowhere" {
   f = Expansion.from_weights([1.0, 2.0, 3.0, 4.0]).scaled(each(1.0, 1e-300, 1e-318, 1e150))
@@ -58,9 +53,7 @@ test "a band that a blur should have removed doesn't give a product a direction"
 }
 
 test "two beams that don't overlap have a product that leans nowhere" {
-  [ahead, behind] = [axis, -axis].map(
-    toward => Expansion.from_lobe(:gaussian(25.0), toward, 50).kept
-  ) else {
+  [ahead, behind] = [axis, -axis].map(toward => gaussian(25.0, toward, 50)) else {
     panic("there are two")
   }
 
@@ -189,11 +182,9 @@ test "noise that's sharpened again and again leans nowhere" {
   expect noise.dominant_direction(0.0) is none
 }
 
-fn lamp(toward: Direction) -> Expansion { Expansion.from_lobe(:gaussian(3.0), toward, 4).kept }
-
 test "a faint light is still found after a bright one is taken away" (seed: Int) {
   bright = lamp(random_directions(1, seed)[0]).scaled(1e10)
-  expect leans_along(bright.plus(lamp(axis)).minus(bright), axis, 1e-5)
+  expect is_along(bright.plus(lamp(axis)).minus(bright).dominant_direction(), axis, 1e-5)
 }
 
 test "the rounding of a bright light that's taken away only hides a steep lean's heading" (
@@ -203,13 +194,13 @@ test "the rounding of a bright light that's taken away only hides a steep lean's
   toward = up.cross(other).normalize() else panic("random directions differ")
   bright = lamp(other).scaled(1e8)
   overhead = bright.plus(lamp(up)).minus(bright)
-  expect leans_along(overhead, up, 1e-7) and overhead.heading(up, 0.0) is none
+  expect is_along(overhead.dominant_direction(), up, 1e-7) and overhead.heading(up, 0.0) is none
   expect is_along(bright.plus(lamp(up + toward * 0.01)).minus(bright).heading(up), toward, 1e-5)
 }
 
 test "taking away a constant leaves the lean, however large it was" {
   glare = Expansion.constant(1e100)
-  expect leans_along(lamp(axis).plus(glare).minus(glare), axis, 1e-14)
+  expect is_along(lamp(axis).plus(glare).minus(glare).dominant_direction(), axis, 1e-14)
 }
 
 test "a running mean never loses its lean" {
@@ -219,8 +210,8 @@ test "a running mean never loses its lean" {
     mean = mean.plus(sample.minus(mean).scaled(0.1))
   }
 
-  expect leans_along(mean, axis, 1e-12)
-  expect leans_along(mean.times(mean), axis, 1e-12)
+  expect is_along(mean.dominant_direction(), axis, 1e-12)
+  expect is_along(mean.times(mean).dominant_direction(), axis, 1e-12)
 }
 
 test "a slight lean survives a product after a long run" {
@@ -230,7 +221,7 @@ test "a slight lean survives a product after a long run" {
     mean = mean.plus(sky.scaled(F64(1 + frame % 7)).minus(mean).scaled(0.1))
   }
 
-  expect leans_along(mean.times(mean), axis, 1e-12)
+  expect is_along(mean.times(mean).dominant_direction(), axis, 1e-12)
 }
 
 test "a wave never loses its lean" {
@@ -240,19 +231,20 @@ test "a wave never loses its lean" {
     (now, before) = (now.scaled(2.0).minus(before).plus(pull), now)
   }
 
-  expect leans_along(now, axis, 1e-8) or leans_along(now, -axis, 1e-8)  // It swings to and fro.
+  // It swings to and fro.
+  expect [axis, -axis].any(toward => is_along(now.dominant_direction(), toward, 1e-8))
   expect now.times(now).dominant_direction() is not none
 }
 
 test "a belief that's updated by one product after another never loses its lean" {
-  evidence = Expansion.from_lobe(:gaussian(each(0.1, 10.0)), axis, 4).kept
+  evidence = gaussian(each(0.1, 10.0), axis, 4)
   var belief = Expansion.constant(1.0)
   for _ in 0..300 {
     belief = belief.times_up_to(evidence, 4).kept.blurred(:gaussian(10.0))
     belief = belief.scaled(1.0 / belief.integral())
   }
 
-  expect leans_along(belief, axis, 1e-12)
+  expect is_along(belief.dominant_direction(), axis, 1e-12)
 }
 
 test "a running mean of noise doesn't hide a light that comes later" {
@@ -260,7 +252,7 @@ test "a running mean of noise doesn't hide a light that comes later" {
   var mean = noise
   for _ in 0..1000 { mean = mean.plus(noise.minus(mean).scaled(0.1)) }
   expect mean.dominant_direction() is none
-  expect leans_along(mean.plus(lamp(axis)).times(lamp(axis)), axis, 1e-12)
+  expect is_along(mean.plus(lamp(axis)).times(lamp(axis)).dominant_direction(), axis, 1e-12)
 }
 
 test "how a function was made doesn't change what it equals" {
@@ -292,7 +284,7 @@ test "multiplying a running mean by 1 keeps its slight lean" {
     mean = mean.plus(sky.scaled(F64(1 + frame % 7)).minus(mean).scaled(0.1))
   }
 
-  expect leans_along(mean.times(Expansion.constant(1.0)), axis, 1e-9)
+  expect is_along(mean.times(Expansion.constant(1.0)).dominant_direction(), axis, 1e-9)
 }
 
 // The rounding doubles with each square, and is 3e-7 by the last.
@@ -305,7 +297,7 @@ test "an error in a function's scale is followed through a run of squares" {
 
   // Now both operands have a doubtful scale, and it's the noise's that has to be passed on.
   light = lamp(axis).times(one)
-  expect leans_along(light, axis, 1e-12)
+  expect is_along(light.dominant_direction(), axis, 1e-12)
   expect noise.times(light).dominant_direction(0.0) is none
   expect light.times(noise).dominant_direction(0.0) is none
 }

@@ -1,14 +1,14 @@
 // Tries rule 6 on generated runs of calls, from both sides. Neither test knows how the package
 // estimates its rounding.
-import harmonics { Direction, Expansion, Lobe }
+import harmonics { Expansion }
 import vectors { vec3 }
 import extra/space { Quat }
-import ./helpers { pattern, random_expansion }
+import ./helpers { lamp, pattern, random_expansion }
 
 const axis = vec3(1.0, 2.0, 3.0)
 
-fn lobe_along(lobe: Lobe, toward: Direction) -> Expansion {
-  Expansion.from_lobe(lobe, toward, 4).kept
+fn cardioid_in_band_4(exponent: F64) -> Expansion {
+  Expansion.from_lobe(:cardioid(exponent), axis, 4).kept
 }
 
 fn with_energy_1(f: Expansion) -> Expansion {
@@ -40,7 +40,7 @@ fn Scene.take_step(edit self, step: Step) {
     :sharpen => @f.minus(@f.blurred(:gaussian(30.0)))
     :fade(faded) => @f.filtered(band => if band % 3 == faded % 3 { 1e-3 } else { 1.0 })
     :center => @f.minus(@f.truncated(0).kept.scaled(0.999))
-    :shade => @f.times_up_to(lobe_along(:cardioid(2.0), axis).rotated(@frame), 4).kept
+    :shade => @f.times_up_to(cardioid_in_band_4(2.0).rotated(@frame), 4).kept
     :square => {
       moderate = with_energy_1(@f)
       moderate.times_up_to(moderate, 4).kept
@@ -103,16 +103,13 @@ type Faintness = Int where 0 <= it <= 6
 fn after_round(kind: Loop, round: Int, f: Expansion, before: Expansion) -> Expansion {
   toward = vec3((0.1 * F64(round)).cos(), (0.1 * F64(round)).sin(), 0.5)
   match kind {
-    :running_mean => f.plus(lobe_along(:gaussian(3.0), toward).minus(f).scaled(0.1))
+    :running_mean => f.plus(lamp(toward).minus(f).scaled(0.1))
     :wave => f.scaled(2.0).minus(before).plus(f.filtered(band => -0.01 * F64(band * (band + 1))))
     :spin => f.rotated_about(toward, 1.0)
-    :tracking => with_energy_1(
-      f.times_up_to(lobe_along(:gaussian(3.0), toward), 4).kept.blurred(:gaussian(20.0))
-    )
+    :tracking => with_energy_1(f.times_up_to(lamp(toward), 4).kept.blurred(:gaussian(20.0)))
     :focusing => with_energy_1(f.times_up_to(f, 4).kept)
     :competition => with_energy_1(f.plus(f.times_up_to(f.blurred(:gaussian(5.0)), 4).kept))
-    :settling =>
-      with_energy_1(f.times_up_to(f, 4).kept.plus(lobe_along(:cardioid(1.0), axis).scaled(0.1)))
+    :settling => with_energy_1(f.times_up_to(f, 4).kept.plus(cardioid_in_band_4(1.0).scaled(0.1)))
   }
 }
 
@@ -121,7 +118,7 @@ test "a product still finds a faint lean after a loop that's stable" (
   rounds: Rounds,
   faintness: Faintness,
 ) {
-  var f = lobe_along(:gaussian(3.0), axis), before = f
+  var f = lamp(axis), before = f
   for round in 0..rounds { (f, before) = (after_round(kind, round, f, before), f) }
   expect f.dominant_direction() is not none and f.highest().direction is not none
 

@@ -1,10 +1,9 @@
 import harmonics { Direction, Expansion, Peak }
 import math { tau }
 import vectors { vec3 }
-import extra/space { Quat }
 import ./helpers {
   cardioid, fitted_constant, is_along, point, power, raised, random_directions, random_expansion,
-  ridge, slope, two_talkers,
+  ridge, slope, turned_about, two_talkers,
 }
 
 const axis = vec3(1.0, 2.0, 3.0)
@@ -17,11 +16,6 @@ fn are_peaks(found: [Peak], expected: [(F64, Direction)], tolerance: F64 = 1e-9)
       peak => peak.value.is_near(value, 5e-7) and is_along(peak.direction, toward, tolerance)
     )
   })
-}
-
-fn turned_about(direction: Direction, pole: Direction, angle: F64) -> Direction {
-  along = pole / pole.length() * (angle / 2.0).sin()
-  Quat { parts: [along.x, along.y, along.z, (angle / 2.0).cos()] }.rotate(direction)
 }
 
 test "a slope has one peak, at any size" {

@@ -4,8 +4,11 @@ import math { tau }
 import vectors { vec3 }
 import extra/space { Quat }
 import ./helpers {
-  cardioid, is_along, point, power, raised, random_directions, random_expansion, slope,
+  awkward_rotation, cardioid, is_along, point, power, raised, random_directions, random_expansion,
+  random_rotation, slope,
 }
+
+const up = vec3(0.0, 0.0, 1.0)
 
 type Band = Int where 1 <= it <= 5
 type Faintness = Int where 0 <= it <= 4
@@ -70,8 +73,7 @@ test "turning a function only turns its peaks, and keeps its extremes" (
   seed: u32,
 ) {
   f = shaped(shape, seed).plus(random_expansion(2, Int(seed) + 1).scaled(F64(0.1).powi(faintness)))
-  angles = random_directions(1, Int(seed) + 2)[0] * 3.0
-  turn = Quat.from_euler(:zyx, angles.x, angles.y, angles.z)
+  turn = random_rotation(seed)
   turned = f.rotated(turn)
   expect turned.highest().value.is_near(f.highest().value, 1e-11)
   expect turned.lowest().value.is_near(f.lowest().value, 1e-11)
@@ -104,6 +106,19 @@ type Flatness = Int where 1 <= it <= 2
 type Focus = Int where 4 <= it <= 12
 
 // The first cardioid makes a top of height 0 on the z axis, and the second keeps the gap small.
+fn top_beside(neighbor: Neighbor, distance: F64, flatness: Flatness, focus: Focus) -> Expansion {
+  product =
+    neighbor_at(neighbor, distance).times(cardioid(flatness, -up)).times(cardioid(focus, up))
+  Expansion.from_weights(product.weights)
+}
+
+// Whether the top on the z axis is listed after the turn, and is alone within that radius.
+fn lists_turned_top(f: Expansion, turn: Quat<F64>, radius: F64) -> Bool {
+  top = turn.rotate(up)
+  listed = f.rotated(turn).peaks().filter(peak => is_along(peak.direction, top, radius))
+  listed is [peak] and is_along(peak.direction, top, 1e-3)
+}
+
 test "a clear peak is listed beside anything of its own height, however it's turned" (
   neighbor: Neighbor,
   hundredths: Hundredths,
@@ -112,17 +127,13 @@ test "a clear peak is listed beside anything of its own height, however it's tur
   seed: u32,
 ) {
   set_time_limit(120s)
-  (up, distance) = (vec3(0.0, 0.0, 1.0), F64(hundredths) / 100.0)
-  product =
-    neighbor_at(neighbor, distance).times(cardioid(flatness, -up)).times(cardioid(focus, up))
-  f = Expansion.from_weights(product.weights)
+  distance = F64(hundredths) / 100.0
+  f = top_beside(neighbor, distance, flatness, focus)
   tolerance = 1e-9 * (f.highest().value - f.lowest().value)
   if circle(up, distance / 2.0, 60).any(at => f.value_at(at) > -10.0 * tolerance) { return }
+  expect lists_turned_top(f, random_rotation(seed), distance / 2.0)
+}
 
-  angles = random_directions(1, seed)[0] * 3.0
-  turn = Quat.from_euler(:zyx, angles.x, angles.y, angles.z)
-  listed = f.rotated(turn)
-    .peaks()
-    .filter(peak => is_along(peak.direction, turn.rotate(up), distance / 2.0))
-  expect listed is [peak] and is_along(peak.direction, turn.rotate(up), 1e-3)
+test "a flat top is listed beside a three-way saddle" {
+  expect lists_turned_top(top_beside(:three_way_saddle, 0.21, 2, 8), awkward_rotation(), 0.105)
 }

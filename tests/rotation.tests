@@ -1,15 +1,8 @@
 import harmonics { Expansion }
 import math { pi }
-import random
 import vectors { vec3 }
 import extra/space { Quat }
-import ./helpers { LowBand, are_near, pattern, probes, random_expansion }
-
-fn random_rotation(seed: Int) -> Quat<F64> {
-  var rng = random.stream(seed, 2)
-  parts = [rng.normal(), rng.normal(), rng.normal(), rng.normal()]
-  Quat { parts }.normalize() else panic("four random numbers aren't all 0")
-}
+import ./helpers { LowBand, are_near, pattern, probes, random_expansion, random_rotation }
 
 fn moves_values(f: Expansion, rotation: Quat<F64>, tolerance: F64) -> Bool {
   turned = f.rotated(rotation)

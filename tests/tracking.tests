@@ -3,7 +3,7 @@ import harmonics { Direction, Expansion }
 import math { pi, tau }
 import vectors { vec3 }
 import extra/space { Quat }
-import ./helpers { is_along, pattern, random_directions, random_expansion }
+import ./helpers { gaussian, is_along, pattern, random_directions, random_expansion }
 
 const axis = vec3(1.0, 2.0, 3.0)
 
@@ -23,7 +23,7 @@ type Tracker { band: Int, norm: Norm, belief: Expansion }
 
 // What's heard has few bands, so that the products are quick.
 fn Tracker.listen(edit self, talker: Direction, rounds: Int) {
-  heard = Expansion.from_lobe(:gaussian(2.0), talker, 6).kept
+  heard = gaussian(2.0, talker, 6)
   for _ in 0..rounds {
     @belief = normalized(@belief.blurred(:gaussian(100.0)).times_up_to(heard, @band).kept, @norm)
   }
@@ -67,7 +67,7 @@ test "after any moves, a tracker answers as if its talker had always been there"
 test "a tracker that adds up two guesses before it normalizes finds its talker again" {
   var belief = Expansion.constant(1.0)
   for round in 1..=50 {
-    heard = Expansion.from_lobe(:gaussian(2.0), if round <= 20 { axis } else { -axis }, 6).kept
+    heard = gaussian(2.0, if round <= 20 { axis } else { -axis }, 6)
     stayed = belief.blurred(:gaussian(200.0)).times_up_to(heard, 22).kept
     strayed = belief.blurred(:gaussian(100.0)).times_up_to(heard, 22).kept
     belief = normalized(stayed.plus(strayed), :integral)
@@ -127,8 +127,8 @@ test "a beam that's shaded until it's balanced leans nowhere, however it's norma
 
 test "a tracker that hears two opposite talkers leans toward neither" (norm: Norm, seed: u32) {
   toward = random_directions(1, seed)[0]
-  lobe = Expansion.from_lobe(:gaussian(4.0), toward, 4).kept
-  heard = lobe.plus(Expansion.from_lobe(:gaussian(4.0), -toward, 4).kept)
+  lobe = gaussian(4.0, toward, 4)
+  heard = lobe.plus(gaussian(4.0, -toward, 4))
   var belief = Expansion.constant(1.0)
   for _ in 0..100 {
     belief = normalized(belief.blurred(:gaussian(30.0)).times_up_to(heard, 6).kept, norm)

@@ -1,7 +1,7 @@
 // Checks of extremes, peaks and cures, on functions whose answers are known.
 import harmonics { Expansion }
 import math { pi }
-import vectors { vec3 }
+import ../../tests/spiral { golden_spiral }
 import ./checks { check, directions, noise }
 
 fn check_count(what: Str, found: Size, expected: Size) { check(what, F64(found - expected), 0.0) }
@@ -43,10 +43,8 @@ pub fn check_rough(band: Int) {
   f = noise(band, 1)
   (high, low, peaks) = (f.highest().value, f.lowest().value, f.peaks())
   var worst = 0.0
-  for i in 0..100_000 {
-    (z, angle) = (F64(2 * i - 99_999) / 1e5, F64(i) * pi * (3.0 - F64(5).sqrt()))
-    radius = (1.0 - z * z).sqrt()
-    value = f.value_at(vec3(radius * angle.cos(), radius * angle.sin(), z))
+  for direction in golden_spiral(100_000) {
+    value = f.value_at(direction)
     worst = max(worst, max(value - high, low - value))
   }
 
