@@ -2,10 +2,10 @@
 import harmonics { Expansion, Lobe }
 import random
 import vectors { vec3 }
-import ./support/checks { check, directions, noise }
+import ./support/checks { check, directions, rough_function }
 
 fn check_product() {
-  (f, g) = (noise(150, 1), noise(160, 2))
+  (f, g) = (rough_function(150, 1), rough_function(160, 2))
   product = f.times(g)
   for at in directions {
     check("a product's value", product.value_at(at) - f.value_at(at) * g.value_at(at), 1e-11)
@@ -21,7 +21,7 @@ fn check_lobe() {
 
 // A recurrence has the longest to go wrong in a high band, and a narrow lobe leaves it no slack.
 fn check_blur() {
-  f = noise(2200, 1)
+  f = rough_function(2200, 1)
   var worst = 0.0
   for power in -18..=0 {
     width = F64(10).pow(F64(power) / 2.0)
@@ -39,7 +39,7 @@ fn check_blur() {
 
 // The estimates of rounding have to cover it in high bands too, without swamping a real lean.
 fn check_noise() {
-  (f, g) = (noise(60, 1), noise(70, 2))
+  (f, g) = (rough_function(60, 1), rough_function(70, 2))
   product = f.times(g)
   apart = f.rotated_about(directions[0], 1.0).times(g.rotated_about(directions[0], 1.0))
   left = product.rotated_about(directions[0], 1.0).minus(apart)
@@ -64,7 +64,7 @@ fn check_heading() {
 }
 
 fn check_fit() {
-  f = noise(30, 1)
+  f = rough_function(30, 1)
   var rng = random.new(2)
   samples = List.filled_by(4000, _ => {
     direction = vec3(rng.normal(), rng.normal(), rng.normal())

@@ -1,11 +1,11 @@
 // Checks a rotation in high bands. It takes as long as all of high_bands.stet, so it runs beside
 // it.
 import extra/space { Quat }
-import ./support/checks { check, directions, noise }
+import ./support/checks { check, directions, rough_function }
 
 // Band 2200 is past where a plain Legendre recurrence underflows.
 fn main() {
-  f = noise(2200, 1)
+  f = rough_function(2200, 1)
   rotation = Quat.from_euler(:zyx, 0.4, 1.1, -2.0)
   turned = f.rotated(rotation)
   var worst = 0.0

@@ -2,7 +2,9 @@
 import harmonics { Expansion, Lobe }
 import vectors { vec3 }
 import ./support/checks { check, directions }
-import ./support/searches { check_cure, check_pattern, check_point, check_powers, check_rough }
+import ./support/searches {
+  check_least_blur, check_pattern, check_point, check_powers, check_rough,
+}
 
 fn check_tilted_point() {
   axis = vec3(1.0, 2.0, 3.0)
@@ -22,6 +24,6 @@ fn main() {
   check_powers()
   check_rough(32)
   for lobe in [Lobe.cone(0.5), :cosine(1.0), :gaussian(100.0)] {
-    check_cure(Expansion.from_lobe(lobe, directions[1], 32).kept, 0.0)
+    check_least_blur(Expansion.from_lobe(lobe, directions[1], 32).kept, 0.0)
   }
 }

@@ -13,7 +13,7 @@ fn sampled(f: Expansion, directions: [Direction]) -> List<Sample> {
   directions.map(direction => Sample { direction, value: f.value_at(direction) })
 }
 
-fn noise(count: Size, seed: Int) -> List<Sample> {
+fn random_samples(count: Size, seed: Int) -> List<Sample> {
   var rng = random.new(seed)
   random_directions(count, seed).map(direction => Sample { direction, value: rng.normal() })
 }
@@ -28,11 +28,11 @@ test "a fit finds the function that was sampled" (highest_band: LowBand, seed: I
 test "as many samples as weights are enough, unless the fit then swings too far" {
   expect fit(sampled(random_expansion(3, 1), random_directions(16, 1)), 3).rms_error < 1e-12
 
-  through_noise = fit(noise(16, 1), 3, 1e-300)
-  expect through_noise.rms_error < 1e-12
-  expect noise(16, 1)
-    .all(sample => root_mean_square(through_noise.expansion) > 10.0 * sample.value.abs())
-  expect fit(noise(16, 1), 3) fails :underdetermined
+  through_all = fit(random_samples(16, 1), 3, 1e-300)
+  expect through_all.rms_error < 1e-12
+  expect random_samples(16, 1)
+    .all(sample => root_mean_square(through_all.expansion) > 10.0 * sample.value.abs())
+  expect fit(random_samples(16, 1), 3) fails :underdetermined
 }
 
 test "samples of one half of the sphere determine a coarse function" {
@@ -50,7 +50,7 @@ test "samples that disagree give their mean, and their spread as the error" {
 
 // The counts lie either side of the solver's batches.
 test "no change to a weight would improve a fit" {
-  samples = noise(each(20, 63, 64, 65, 128, 200), 1)
+  samples = random_samples(each(20, 63, 64, 65, 128, 200), 1)
   smoothing = each(0.0, 0.01)
   f = fit(samples, 3, smoothing).expansion
   for band in 0..=3 {
@@ -68,8 +68,8 @@ test "no change to a weight would improve a fit" {
 }
 
 test "too few samples are refused" {
-  expect fit(noise(8, 1), 2) fails :underdetermined
-  expect fit(noise(8, 1), 100_000) fails :underdetermined
+  expect fit(random_samples(8, 1), 2) fails :underdetermined
+  expect fit(random_samples(8, 1), 100_000) fails :underdetermined
   expect fit([], 0, each(0.0, 1.0)) fails :underdetermined
 }
 
@@ -100,7 +100,7 @@ test "samples with tiny patterns don't upset the rest" {
 }
 
 test "samples that are the same on opposite sides lean nowhere" (seed: Int) {
-  half = noise(20, seed)
+  half = random_samples(20, seed)
   opposite = half.map(sample => Sample { ..sample, direction: -sample.direction })
   expect fit(half + opposite, each(1, 3), each(0.0, 1e-4)).expansion.dominant_direction(0.0) is none
 }
@@ -118,7 +118,7 @@ test "a patch of an even sky leans nowhere, and a patch of a tilted one leans it
 
 test "samples that cancel each other lean nowhere, until they're too bunched to fit" {
   width = each(1.0, 1e-2, 3e-3, 1e-3)
-  bunch = noise(50, 1)
+  bunch = random_samples(50, 1)
     .map(sample => Sample { ..sample, direction: sample.direction * width + vec3(0.6, 0.0, 0.8) })
   negated = bunch.map(sample => Sample { ..sample, value: -sample.value })
   if width > 1e-3 {
@@ -130,7 +130,7 @@ test "samples that cancel each other lean nowhere, until they're too bunched to 
 
 test "noisy samples of a light still lean toward it" {
   light = Expansion.from_lobe(:cardioid(2.0), vec3(0.0, 0.0, 1.0), 2).kept
-  samples = noise(300, 1).map(sample => {
+  samples = random_samples(300, 1).map(sample => {
     Sample { ..sample, value: light.value_at(sample.direction) + 0.05 * sample.value }
   })
 
@@ -139,7 +139,7 @@ test "noisy samples of a light still lean toward it" {
 }
 
 test "a bad sample or setting is refused" {
-  good = noise(9, 1)
+  good = random_samples(9, 1)
   up = vec3(0.0, 0.0, 1.0)
   expect fit(good + [Sample { direction: up, value: F64.nan() }], 1) fails :not_finite
   expect fit(good + [Sample { direction: up, value: 1e308 }], 1) fails :too_large
@@ -150,7 +150,7 @@ test "a bad sample or setting is refused" {
 
 // Nothing on a great circle says which of its two sides is higher.
 test "a fit doesn't make up a slope across a ring of noisy samples" {
-  ring = noise(12, 1).map(sample => {
+  ring = random_samples(12, 1).map(sample => {
     (x, y) = ((sample.direction.x * 100.0).round(), (sample.direction.y * 100.0).round())
     Sample { direction: vec3(x, y, -x - y), value: sample.value }
   })
@@ -266,7 +266,7 @@ test "a fit that's accepted is decided by its samples, and not by rounding" (
   seed: Int,
 ) {
   smoothing = slightness.map(digits => F64(0.1).powi(digits)) else 0.0
-  var samples = noise(40, seed).map(sample => {
+  var samples = random_samples(40, seed).map(sample => {
     Sample { ..sample, direction: squeezed(spread, sample.direction, F64(0.1).powi(narrowness)) }
   })
 
@@ -296,7 +296,7 @@ test "a fit is refused for its size just when it's over ten times its largest sa
   highest_band: FitBand,
   seed: Int,
 ) {
-  samples = noise(20, seed).map(sample => {
+  samples = random_samples(20, seed).map(sample => {
     Sample { ..sample, direction: squeezed(spread, sample.direction, F64(0.2).powi(narrowness)) }
   })
 
@@ -371,7 +371,7 @@ test "samples that cancel have no direction or peak, however often they're repea
   seed: Int,
 ) {
   var samples = List<Sample>()
-  for sample in noise(count, seed) {
+  for sample in random_samples(count, seed) {
     direction = squeezed(spread, sample.direction, 1e-12)
     samples += List.filled(1 << repeats, Sample { ..sample, direction })
     samples += List.filled(1 << repeats, Sample {

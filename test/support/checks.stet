@@ -11,7 +11,7 @@ pub fn check(what: Str, error: F64, tolerance: F64) {
 }
 
 // A function whose typical value is 1, with about the same weight on every pattern.
-pub fn noise(highest_band: Int, seed: Int) -> Expansion {
+pub fn rough_function(highest_band: Int, seed: Int) -> Expansion {
   var rng = random.new(seed)
   f = Expansion.from_weights(List.filled_by((highest_band + 1).pow(2), _ => rng.normal()))
   f.scaled(3.5 / f.energy().sqrt())

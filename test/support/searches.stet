@@ -2,7 +2,7 @@
 import harmonics { Expansion }
 import math { pi }
 import ../../tests/spiral { golden_spiral }
-import ./checks { check, directions, noise }
+import ./checks { check, directions, rough_function }
 
 fn check_count(what: Str, found: Size, expected: Size) { check(what, F64(found - expected), 0.0) }
 
@@ -11,7 +11,7 @@ pub fn check_point(band: Int, axis: harmonics.Direction) {
   f = Expansion.from_lobe(:point, axis, band).kept
   check("a point's top", f.highest().value / (F64(band + 1).powi(2) / (4.0 * pi)) - 1.0, 1e-12)
   check_count("a point's peaks", f.peaks().size, 2)
-  check_cure(f, 0.0)
+  check_least_blur(f, 0.0)
 }
 
 // This pattern has 32 sectors in each of 17 zones, and half of those cells have a peak.
@@ -30,7 +30,7 @@ pub fn check_pattern() {
 
 // An even power is 0 along winding curves, which are level and may nearly cross.
 pub fn check_powers() {
-  (root, fourth_root) = (noise(16, 1), noise(8, 1))
+  (root, fourth_root) = (rough_function(16, 1), rough_function(8, 1))
   square = fourth_root.times(fourth_root)
   for f in [root.times(root), square.times(square)] {
     check("a power's lowest", f.lowest().value / f.highest().value, 1e-11)
@@ -40,7 +40,7 @@ pub fn check_powers() {
 }
 
 pub fn check_rough(band: Int) {
-  f = noise(band, 1)
+  f = rough_function(band, 1)
   (high, low, peaks) = (f.highest().value, f.lowest().value, f.peaks())
   var worst = 0.0
   for direction in golden_spiral(100_000) {
@@ -54,7 +54,7 @@ pub fn check_rough(band: Int) {
   worst = 0.0
   for i, peak in peaks { worst = max(worst, (peak.value - turned[i].value).abs()) }
   check("a turned peak's value", worst, 1e-10)
-  check_cure(f, f.mean() - 1.0)
+  check_least_blur(f, f.mean() - 1.0)
 }
 
 // How far the function dips below a floor, in tolerances.
@@ -63,7 +63,7 @@ fn dip(f: Expansion, floor: F64) -> F64 {
   (floor - low) / (1e-9 * (f.highest().value - low))
 }
 
-pub fn check_cure(f: Expansion, floor: F64) {
+pub fn check_least_blur(f: Expansion, floor: F64) {
   cure = f.cured(floor)
   sharpness = cure.sharpness else panic("it needed a cure")
   check("a cure's dip", max(dip(cure.expansion, floor), 0.0), 1.0)

@@ -42,7 +42,7 @@ pub fn check_directions(rounds: Int) {
   check("the worst heading or dominant direction", worst, 5e-7)
 }
 
-pub fn check_cure(rounds: Int) {
+pub fn check_cured_belief(rounds: Int) {
   var belief = Expansion.constant(1.0)
   for round in 1..=rounds { belief = after_round(belief, crossing(round), 24) }
   sharpness = belief.cured(0.05).sharpness else panic("it needed a cure")
