@@ -32,8 +32,6 @@
   bands, even if those cancel. But a limit above a function's or a product's highest band adds no
   empty bands.
 - Two functions are equal if their weights are, though only one of them may have a direction.
-- A function counts as balanced unless band 1's amplitude is over a billionth of the whole one's.
-  The caller can choose another share.
 - Rounding hides a direction, whatever the share, once cancelling has left band 1 at about 1e-12 of
   what it was made from, or products have left it at about 1e-10 of their operands' product. A
   product has none if one operand is nothing but such noise. Once a product is normalized, a lean or

@@ -2,11 +2,18 @@
 # Adds the package to a new program, and runs its examples, as README.md says.
 . test/support/newcomer.sh
 
+# Prints one of README.md's blocks of code, given its language and its number among those.
+block() {
+  awk -v fence="\`\`\`$1" -v wanted="$2" '
+    $0 == "```" { inside = 0 }
+    inside
+    $0 == fence { inside = ++seen == wanted }
+  ' "$package/README.md"
+}
+
 add "$package"
 
-sed -n '/^## Highs, lows and ringing$/,/^```$/p' "$package/README.md" | sed '1,2d;$d' >src/main.stet
-expect_lines '2.12 at -2 degrees' '1.75 at 92 degrees' 'darkest red: -0.93' 'now: 0.00' \
-  'brightest blue: 3.71'
-
-sed -n '/^## Headings$/,/^```$/p' "$package/README.md" | sed '1,2d;$d' >src/main.stet
-expect_lines 'pan to 53 degrees'
+for example in 1 2 3; do
+  block stet "$example" >src/main.stet
+  expect_lines "$(block text "$example")"
+done
