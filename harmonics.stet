@@ -488,7 +488,9 @@ pub fn Expansion.filtered(self, gain_of: fn(Band) -> F64) -> Expansion fails Pro
     succeeds
   }
 
-  @with_gains(List.filled_by(@highest_band + 1, band => gain_of(band)), are_rough: false)
+  gains = List.filled_by(@highest_band + 1, band => gain_of(band))
+  for gain in gains { check_finite(gain) }
+  @with_gains(gains, are_rough: false)
 }
 
 // `are_rough` only matters to the noise.
@@ -502,7 +504,6 @@ fn Expansion.with_gains(self, gains: [F64], are_rough: Bool) -> Expansion fails 
   claim never fails :bad_lobe
   claim if @is_safe() and are_within(gains, safe_size) { succeeds }
 
-  for gain in gains { check_finite(gain) }
   weights = scale_bands(@highest_band, @weights, gains)
   checked(@highest_band, weights, Noise.of_filtered(@noisy(), gains, are_rough))
 }

@@ -10,15 +10,16 @@ pub inline fn scale_bands(highest_band: Band, weights: [F64], gains: [F64]) -> L
   claim result.size == weights.size and identical(result[0], weights[0] * gains[0])
   claim if are_within(weights, safe_size) and are_within(gains, safe_size) { are_moderate(result) }
 
-  var scaled = copy weights
+  // For a few bands, this is quicker than scaling a copy.
+  var scaled = List.filled(weights.size, 0.0)
   for band, gain in gains {
-    invariant identical(scaled[band * band..], weights[band * band..])
     invariant if band > 0 { identical(scaled[0], weights[0] * gains[0]) }
     invariant if are_within(weights, safe_size) and are_within(gains, safe_size) {
       are_moderate(scaled)
     }
 
-    for edit weight in band_in(edit scaled, band) { weight *= gain }
+    edit part = band_in(edit scaled, band)
+    for i, weight in band_in(weights, band) { part[i] = weight * gain }
   }
 
   scaled
