@@ -14,6 +14,8 @@ pub inline fn scale_bands(highest_band: Band, weights: [F64], gains: [F64]) -> L
   var scaled = List.filled(weights.size, 0.0)
   for band, gain in gains {
     invariant if band > 0 { identical(scaled[0], weights[0] * gains[0]) }
+
+    // Each weight is still 0, or is the product of two safe numbers.
     invariant if are_within(weights, safe_size) and are_within(gains, safe_size) {
       are_moderate(scaled)
     }
