@@ -455,6 +455,7 @@ pub fn Expansion.blurred(self, lobe: Lobe) -> Expansion fails Problem {
   claim if succeeds { result.highest_band == @highest_band }
 
   // A blur keeps the total exactly.
+  claim if succeeds { result.weights[0] == @weights[0] }
   claim if succeeds { result.integral() == @integral() }
 
   // That a lobe's gains are from -1 to 1, apart from rounding, is only tested.
@@ -464,7 +465,17 @@ pub fn Expansion.blurred(self, lobe: Lobe) -> Expansion fails Problem {
   }
 
   if not lobe.is_valid() { fail :bad_lobe }
-  @with_gains(lobe.gains(@highest_band), are_rough: lobe is :cone(_))
+  gains = lobe.gains(@highest_band)
+
+  // Without this step, `stet add` takes much longer over the claims here and in `convolved`.
+  proof multiplying_by_1(@weights[0], gains[0])
+  @with_gains(gains, are_rough: lobe is :cone(_))
+}
+
+proof fn multiplying_by_1(weight: F64, gain: F64) {
+  require weight.is_finite(), gain == 1.0
+
+  claim weight * gain == weight
 }
 
 // Replaces each value with the integral of the function times the lobe, aimed that way. With
@@ -478,7 +489,17 @@ pub fn Expansion.convolved(self, lobe: Lobe) -> Expansion fails Problem {
 
   claim succeeds == (@blurred(lobe) returns blur and blur.scaled(lobe.integral()) succeeds)
 
-  @blurred(lobe).scaled(lobe.integral())
+  means = @blurred(lobe)
+
+  // This step is also here for the speed of `stet add`.
+  proof multiplying_equals(means.weights[0], @weights[0], lobe.integral())
+  means.scaled(lobe.integral())
+}
+
+proof fn multiplying_equals(a: F64, b: F64, factor: F64) {
+  require a == b, a.is_finite()
+
+  claim if factor.is_finite() { a * factor == b * factor }
 }
 
 // Multiplies each band by a gain of your own.
